@@ -1,7 +1,9 @@
 // Draws the farm from above. A cell is two characters wide, so that it looks square.
 import extra/tui { Color, Frame, Style }
+import ./farm { Farm }
 import ./field { Field }
-import ./grid { Spot }
+import ./grid { Heading, Spot }
+import ./mower { Mower }
 import ./ticks
 
 pub const width = 2 * grid.columns
@@ -18,6 +20,8 @@ table Stage | seconds_left: Int | glyphs: Str | ink: u8 | ground: u8 {
 
 const fence_style = Style { color: :numbered(137), background: :numbered(58) }
 const gate_style = Style { color: :numbered(16), background: :numbered(220), bold: true }
+const mower_style = Style { color: :numbered(231), background: :numbered(160), bold: true }
+const clippings_style = Style { color: :numbered(160), background: :numbered(180) }
 
 fn stage_at(corn: Field, spot: Spot) -> Stage {
   seconds = corn.clearance(spot) / ticks.per_second
@@ -28,7 +32,12 @@ fn put(edit frame: Frame, spot: Spot, glyphs: Str, style: Style) {
   frame.put(2 * spot.x, spot.y, glyphs, style)
 }
 
-pub fn draw_field(edit frame: Frame, corn: Field) {
+pub fn draw(edit frame: Frame, farm: Farm) {
+  draw_field(edit frame, farm.corn)
+  draw_mower(edit frame, farm.mower)
+}
+
+fn draw_field(edit frame: Frame, corn: Field) {
   for spot in grid.all_spots() {
     if spot.is_fence() {
       put(edit frame, spot, fence_glyphs(spot), fence_style)
@@ -62,4 +71,16 @@ fn fence_glyphs(spot: Spot) -> Str {
 // Mottles the standing corn.
 fn leaf_color(spot: Spot) -> Color {
   :numbered(if (spot.x * spot.x + 3 * spot.y * spot.y + spot.x * spot.y) % 7 < 2 { 28 } else { 22 })
+}
+
+table mower_glyphs(heading: Heading) -> Str {
+  :north => "▲▲"
+  :east  => "►►"
+  :south => "▼▼"
+  :west  => "◄◄"
+}
+
+fn draw_mower(edit frame: Frame, mower: Mower) {
+  put(edit frame, mower.behind, "░░", clippings_style)
+  put(edit frame, mower.at, mower_glyphs(mower.heading), mower_style)
 }

@@ -13,6 +13,11 @@ fn Player.screen(edit self) -> Text {
   @session.render((edit provider) => with ui.View = edit provider { show(edit app) }).text()
 }
 
+fn Player.press(edit self, keys: Str) {
+  @session.send_keys(keys)
+  _ = @screen()
+}
+
 fn Player.wait(edit self, time: Duration) {
   for _ in 0..time.ms() / ticks.length.ms() {
     @session.advance(ticks.length)
@@ -26,4 +31,12 @@ test "the maze has two gates, and its paths grow over" {
   expect before.contains("IN") and before.contains("OUT")
   player.wait(20s)
   expect player.screen().count("▒") > before.count("▒")
+}
+
+test "the arrows, WASD and HJKL all steer" {
+  (keys, glyphs) = each(("\x1b[A", "▲▲"), ("s", "▼▼"), ("h", "◄◄"), ("", "►►"))
+  var player = Player.new()
+  player.press(keys)
+  player.wait(200ms)
+  expect player.screen().contains(glyphs)
 }
