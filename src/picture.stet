@@ -1,10 +1,12 @@
 // Draws the farm from above. A cell is two characters wide, so that it looks square.
 import extra/tui { Color, Frame, Style }
+import ./book { Guest, Verdict }
 import ./farm { Farm }
 import ./field { Field }
 import ./grid { Heading, Spot }
 import ./mower { Mower }
 import ./ticks
+import ./visit { Visit }
 
 pub const width = 2 * grid.columns
 pub const height = grid.rows
@@ -33,8 +35,9 @@ fn put(edit frame: Frame, spot: Spot, glyphs: Str, style: Style) {
 }
 
 pub fn draw(edit frame: Frame, farm: Farm) {
-  draw_field(edit frame, farm.corn)
+  draw_field(edit frame, farm.maze.corn)
   draw_mower(edit frame, farm.mower)
+  for visit in farm.maze.visits { draw_visitor(edit frame, visit, farm.maze.now) }
 }
 
 fn draw_field(edit frame: Frame, corn: Field) {
@@ -83,4 +86,28 @@ table mower_glyphs(heading: Heading) -> Str {
 fn draw_mower(edit frame: Frame, mower: Mower) {
   put(edit frame, mower.behind, "░░", clippings_style)
   put(edit frame, mower.at, mower_glyphs(mower.heading), mower_style)
+}
+
+pub table verdict_color(verdict: Verdict) -> Color {
+  :bored     => :numbered(39)
+  :delighted => :numbered(226)
+  :stranded  => :numbered(205)
+}
+
+// A visitor wears the color of what they'd write in the book if they got out now.
+pub fn visitor_style(guest: Guest, ticks_inside: Size) -> Style {
+  Style { color: :numbered(16), background: verdict_color(guest.verdict(ticks_inside)), bold: true }
+}
+
+fn draw_visitor(edit frame: Frame, visit: Visit, now: Size) {
+  :inside(walker) = visit.stage else return
+  initial = visit.guest.name[..1]
+  glyphs = match walker.facing {
+    :north => "{initial}^"
+    :east => "{initial}>"
+    :south => "{initial}v"
+    :west => "<{initial}"
+  }
+
+  put(edit frame, walker.at, glyphs, visitor_style(visit.guest, now - visit.guest.arrival))
 }

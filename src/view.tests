@@ -40,3 +40,11 @@ test "the arrows, WASD and HJKL all steer" {
   player.wait(200ms)
   expect player.screen().contains(glyphs)
 }
+
+test "a visitor appears at the entrance, shown by their initial" {
+  var player = Player.new()
+  player.wait(2900ms)
+  expect not player.screen().contains("A>")
+  player.wait(100ms)
+  expect player.screen().contains("A>")
+}

@@ -1,0 +1,56 @@
+// Plays whole days with random steering, and watches the rules from outside.
+import ./grid { Spot }
+
+fn distance(a: Spot, b: Spot) -> Int { (a.x - b.x).abs() + (a.y - b.y).abs() }
+
+// Half of the time this heads for someone, since that's where the rules are under strain.
+fn reckless_heading(farm: Farm, edit rng: random.Rng) -> Heading {
+  if rng.chance(0.5) and rng.choice(farm.maze.people()) is some(target) {
+    return Heading.all.min_by(heading => {
+      distance(farm.mower.at.next(heading) else panic("the mower is inside the fence"), target)
+    }) else panic("there are four headings")
+  }
+
+  Heading.all[rng.below(4)]
+}
+
+test "the rules hold all day, however the mower is driven" {
+  (seed, day) = (each(0..4), each(Day.all))
+  var farm = Farm.new(seed, day), rng = random.new(seed)
+  var ticks_seen_inside = Map<Text, Int>(), last_touched = Map<Spot, Int>(), last_move = 0
+  while not farm.maze.is_over() {
+    before = farm
+    if rng.chance(0.3) { farm.steer(reckless_heading(farm, edit rng)) }
+    farm.tick()
+    (corn, now) = (farm.maze.corn, farm.maze.now)
+
+    if farm.mower.at != before.mower.at { last_move = now }
+    expect now - last_move < 3 and distance(farm.mower.at, before.mower.at) <= 1
+    expect corn.is_open(farm.mower.at)
+    last_touched[farm.mower.at] = now
+
+    for index, visit in farm.maze.visits {
+      spot = visit.spot() else continue
+      from = before.maze.visits[index].spot() else corn.gates.entrance
+      expect distance(from, spot) <= 1 and before.maze.corn.is_open(spot)
+      expect corn.is_open(spot) and spot != farm.mower.at
+      ticks_seen_inside.increment(visit.guest.name)
+      last_touched[spot] = now
+    }
+
+    if now % 50 == 0 {
+      for spot in grid.all_spots().filter(spot => corn.is_open(spot) and not corn.is_gate(spot)) {
+        expect spot.is_lane() and now - (last_touched.get(spot) else 0) < 600
+      }
+    }
+  }
+
+  book = farm.maze.book()
+  expect book.size == day.guests
+  expect Map.of(book, entry => (entry.guest.name, Int(entry.ticks))) == ticks_seen_inside
+}
+
+test "a seed repeats its day, and another seed doesn't" {
+  expect Farm.new(7, :friday) == Farm.new(7, :friday)
+  expect Farm.new(7, :friday) != Farm.new(8, :friday)
+}
