@@ -18,6 +18,16 @@ pub fn Maze.new(take corn: Field, guests: [Guest]) -> Maze {
 // Returns the cells that people are standing on.
 pub fn Maze.people(self) -> List<Spot> { @visits.filter_map(visit => visit.spot()) }
 
+// Returns the places in `visits` of those who are in the maze now.
+pub fn Maze.inside(self) -> List<Int> {
+  var places = List<Int>()
+  for place, visit in @visits {
+    if visit.stage is :inside(_) { places.push(place) }
+  }
+
+  places
+}
+
 // Returns the exit book, in the order that people left.
 pub fn Maze.book(self) -> List<Entry> {
   @visits.filter_map(visit => visit.entry()).sorted_by(entry => entry.departure())

@@ -8,7 +8,7 @@ import ./mower { Mower }
 import ./ticks
 import ./visit { Visit }
 
-pub const width = 2 * grid.columns
+pub const width = 2 * grid.columns + 1  // The exit's sign hangs past the fence.
 pub const height = grid.rows
 
 // How a cell looks when it has at least `seconds_left` before the corn closes it. Each stage has
@@ -26,7 +26,7 @@ const mower_style = Style { color: :numbered(231), background: :numbered(160), b
 const clippings_style = Style { color: :numbered(160), background: :numbered(180) }
 
 fn stage_at(corn: Field, spot: Spot) -> Stage {
-  seconds = corn.clearance(spot) / ticks.per_second
+  seconds = ticks.seconds(corn.clearance(spot))
   Stage.all.first_where(stage => seconds >= stage.seconds_left) else panic("the last stage has 0")
 }
 
@@ -34,28 +34,31 @@ fn put(edit frame: Frame, spot: Spot, glyphs: Str, style: Style) {
   frame.put(2 * spot.x, spot.y, glyphs, style)
 }
 
-pub fn draw(edit frame: Frame, farm: Farm) {
-  draw_field(edit frame, farm.maze.corn)
+// `route` is the cells to mark with footprints.
+pub fn draw(edit frame: Frame, farm: Farm, route: Set<Spot>) {
+  draw_field(edit frame, farm.maze.corn, route)
   draw_mower(edit frame, farm.mower)
   for visit in farm.maze.visits { draw_visitor(edit frame, visit, farm.maze.now) }
 }
 
-fn draw_field(edit frame: Frame, corn: Field) {
+fn draw_field(edit frame: Frame, corn: Field, route: Set<Spot>) {
   for spot in grid.all_spots() {
     if spot.is_fence() {
       put(edit frame, spot, fence_glyphs(spot), fence_style)
     } else if corn.is_open(spot) {
       stage = stage_at(corn, spot)
       style = Style { color: :numbered(stage.ink), background: :numbered(stage.ground) }
-      put(edit frame, spot, stage.glyphs, style)
+      if route.has(spot) {
+        put(edit frame, spot, "• ", Style { ..style, color: :numbered(16) })
+      } else {
+        put(edit frame, spot, stage.glyphs, style)
+      }
     } else {
       put(edit frame, spot, "▒▒", Style { color: leaf_color(spot), background: :numbered(22) })
     }
   }
 
   put(edit frame, corn.gates.entrance, "IN", gate_style)
-
-  // The sign hangs one character past the fence.
   put(edit frame, corn.gates.exit, "OUT", gate_style)
 }
 

@@ -2,3 +2,7 @@
 
 pub const per_second = 10
 pub const length = 1s / per_second
+
+// These return whole seconds, rounded down and rounded up.
+pub fn seconds(count: Int) -> Int { count / per_second }
+pub fn seconds_up(count: Int) -> Int { count.ceil_div(per_second) }

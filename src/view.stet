@@ -4,6 +4,7 @@ import extra/tui { Key }
 import ./app { App }
 import ./grid { Heading }
 import ./picture
+import ./roster
 import ./ticks
 
 // This runs again after every key or timer, so it changes the state only inside a handler.
@@ -11,7 +12,15 @@ pub fn show(edit app: App) {
   if ui.every("tick", ticks.length) { app.tick() }
   read_steering(edit app)
   if ui.is_pressed(:char('q'), help: "quit") { ui.quit() }
-  ui.canvas((edit frame) => picture.draw(edit frame, app.farm))
+  if ui.is_pressed(:tab, help: "watch another") { app.watch_next() }
+  ui.row(gap: 1, () => {
+    ui.canvas(width: :fixed(picture.width), (edit frame) => {
+      picture.draw(edit frame, app.farm, app.watched_route())
+    })
+
+    ui.canvas(width: :fixed(roster.width), (edit frame) => roster.draw(edit frame, app))
+  })
+
   ui.key_help()
 }
 

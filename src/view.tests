@@ -48,3 +48,17 @@ test "a visitor appears at the entrance, shown by their initial" {
   player.wait(100ms)
   expect player.screen().contains("A>")
 }
+
+test "the roster shows who's coming and who's inside, and Tab picks whose route is drawn" {
+  var player = Player.new()
+  expect player.screen().contains("s, in 3s") and not player.screen().contains("•")
+  player.wait(5s)
+  expect player.screen().contains("►Ada  left wall    2/") and player.screen().contains("•")
+
+  player.wait(24s)
+  first = player.app.watched()
+  player.press("\t")
+  expect player.app.watched() != first
+  player.press("\t")
+  expect player.app.watched() == first
+}
