@@ -2,22 +2,60 @@
 import ./farm { Farm }
 import ./forecast { Forecast }
 import ./grid { Heading, Spot }
+import ./week { Day }
+
+pub type Phase = briefing | mowing | paused | closed
 
 // Visitors are known by their place in the day's list of visits. `chosen` is the one whom the
 // player last asked to watch.
 pub type App {
+  pub readonly seed: Int,
+  pub readonly day: Day,
+  pub readonly phase: Phase = :briefing,
   pub readonly farm: Farm,
   pub readonly forecasts: Map<Int, Forecast> = Map(),
   chosen: Int? = none,
+  earlier_stars: Int = 0,
 }
 
-pub fn App.new(seed: Int) -> App { App { farm: Farm.new(seed, :monday) } }
+pub fn App.new(seed: Int, day: Day) -> App { App { seed, day, farm: Farm.new(seed, day) } }
 
-pub fn App.steer(edit self, heading: Heading) { @farm.steer(heading) }
+pub fn App.is_won(self) -> Bool { @day.is_won(@farm.maze.book()) }
+
+// Returns the stars of the days that were won, and of today so far.
+pub fn App.stars(self) -> Int {
+  @earlier_stars + @farm.maze.book().sum(entry => entry.stars())
+}
+
+pub fn App.steer(edit self, heading: Heading) {
+  if @phase is :mowing { @farm.steer(heading) }
+}
 
 pub fn App.tick(edit self) {
+  if @phase is not :mowing { return }
   @farm.tick()
   @forecasts = forecast.look_ahead(@farm.maze)
+  if @farm.maze.is_over() { @phase = :closed }
+}
+
+pub fn App.pause(edit self) {
+  if @phase is :mowing { @phase = :paused }
+}
+
+// Leaves the page that's showing.
+pub fn App.carry_on(edit self) {
+  match @phase {
+    :briefing | :mowing | :paused => @phase = :mowing
+    :closed if not @is_won() => @restart_day()
+    :closed => self = match @day.next() {
+      some(next) => App { ..App.new(@seed, next), earlier_stars: @stars() }
+      none => App.new(@seed + 1, :monday)
+    }
+  }
+}
+
+pub fn App.restart_day(edit self) {
+  self = App { ..App.new(@seed, @day), earlier_stars: @earlier_stars }
 }
 
 // Returns the visitor whose route is shown. Unless the player chose one who's still inside, it's

@@ -1,4 +1,4 @@
-// mowing [--seed N]
+// mowing [--seed N] [--day DAY]
 //
 // Runs the game on the terminal until the player quits.
 import cli
@@ -8,13 +8,15 @@ import terminal
 import extra/term_ui as ui
 import ./app { App }
 import ./view
+import ./week { Day }
 
 // Mowing the Living Maze: get each visitor out of the corn after the adventure they paid for.
 data Options {
-  seed: u32?,  // play the same mazes again
+  seed: u32?,          // play the same mazes again
+  day: Day = :monday,  // start on a later day
 }
 
-Options is cli.Cli { seed as "--seed N" }
+Options is cli.Cli { seed as "--seed N", day as "--day DAY" }
 
 // How long the program has to finish after a signal such as SIGTERM.
 const time_to_stop = 5s
@@ -34,7 +36,7 @@ fn run_on_screen(edit app: App) -> ui.Ending {
 
 fn main() -> u8 {
   options = cli.read<Options>("mowing") catch e { return cli.report(e) }
-  var app = App.new(options.seed else Random.below(1_000_000))
+  var app = App.new(options.seed else Random.below(1_000_000), options.day)
   ending = run_on_screen(edit app) catch e {
     return io.report(1, "mowing: can't use the terminal: {e}")
   }

@@ -13,7 +13,8 @@ with Env = FakeEnv.new(),
 test "q quits, and the terminal is put back" {
   // If the q were lost, the program would rightly keep running.
   run_as_written()
-  Stdin.after(2s, "q")
+  Stdin.after(1s, "\r")
+  Stdin.after(2s, "qq")
   expect main() == 0 and Terminal.mode is :normal
   expect Stdout.out.contains("OUT")
 }
@@ -34,4 +35,16 @@ test "the terminal is put back after SIGTERM" {
 test "it says so if there's no terminal" {
   Terminal.attached = false
   expect main() == 1 and Log.lines.any(line => line.contains("can't use the terminal"))
+}
+
+test "the options choose the seed and the day" {
+  run_as_written()
+  Env.arguments = ["--seed", "4321", "--day", "friday"]
+  Stdin.after(1s, "q")
+  expect main() == 0 and Stdout.out.contains("seed 4321") and Stdout.out.contains("Friday")
+}
+
+test "there's no mowing on Sunday" {
+  Env.arguments = ["--day", "sunday"]
+  expect main() == 2
 }

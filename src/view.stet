@@ -1,26 +1,85 @@
 // What the screen shows, and what each key does.
 import extra/term_ui as ui
-import extra/tui { Key }
+import extra/tui { Key, Style }
 import ./app { App }
 import ./grid { Heading }
+import ./pages
 import ./picture
 import ./roster
 import ./ticks
+import ./week
+
+const width = 80
+const height = 24
+const book_rows = 3
 
 // This runs again after every key or timer, so it changes the state only inside a handler.
 pub fn show(edit app: App) {
-  if ui.every("tick", ticks.length) { app.tick() }
-  read_steering(edit app)
-  if ui.is_pressed(:char('q'), help: "quit") { ui.quit() }
-  if ui.is_pressed(:tab, help: "watch another") { app.watch_next() }
-  ui.row(gap: 1, () => {
-    ui.canvas(width: :fixed(picture.width), (edit frame) => {
-      picture.draw(edit frame, app.farm, app.watched_route())
-    })
+  ui.with_size((columns, rows) => {
+    if columns < width or rows < height {
+      ui.text("The maze needs {width} columns and {height} rows. It waits while you make room.")
+      if ui.is_pressed(:char('q')) { ui.quit() }
+    } else {
+      ui.column(padding: ((columns - width) / 2, (rows - height) / 2), () => farm_screen(app))
+      controls(edit app)
+    }
+  })
+}
 
+fn farm_screen(app: App) {
+  delighted = week.delighted_count(app.farm.maze.book())
+  ui.row(gap: 3, () => {
+    ui.label(" MOWING THE LIVING MAZE", style: Style { color: :green, bold: true })
+    ui.label(app.day.title, style: Style { bold: true })
+    ui.label("Delighted {delighted}/{app.day.quota}")
+    ui.label("Stars {app.stars()}")
+    ui.spacer()
+    ui.label("seed {app.seed}", style: Style { dim: true })
+  })
+
+  ui.row(height: :fixed(picture.height), gap: 1, () => {
+    ui.canvas(
+      width: :fixed(picture.width),
+      (edit frame) => picture.draw(edit frame, app.farm, app.watched_route()),
+    )
     ui.canvas(width: :fixed(roster.width), (edit frame) => roster.draw(edit frame, app))
   })
 
+  ui.column(height: :fixed(book_rows), padding: (1, 0), () => pages.latest_entries(app, book_rows))
+  ui.label(" Arrows, WASD or HJKL steer   Tab watch another   Space pause", style: Style {
+    dim: true,
+  })
+}
+
+fn controls(edit app: App) {
+  match app.phase {
+    :mowing => {
+      if ui.every("tick", ticks.length) { app.tick() }
+      read_steering(edit app)
+      if ui.is_pressed(:tab) { app.watch_next() }
+
+      // Q is next to W and A, so a slip of the finger only pauses.
+      if ui.is_pressed(:char(' ')) or ui.is_pressed(:char('q')) { app.pause() }
+    }
+    :briefing => ui.dialog("briefing", app.day.title, width: :fixed(66), gap: 1, () => {
+      pages.briefing(app)
+      page_keys(edit app, "start the mower")
+    })
+    :paused => ui.dialog("paused", "Paused", width: :fixed(50), () => {
+      if ui.is_pressed(:char(' ')) { app.carry_on() }
+      if ui.is_pressed(:char('r'), help: "restart the day") { app.restart_day() }
+      page_keys(edit app, "mow on")
+    })
+    :closed => ui.dialog("book", "{app.day.title}'s exit book", width: :fixed(76), gap: 1, () => {
+      pages.exit_book(app)
+      page_keys(edit app, "go on")
+    })
+  }
+}
+
+fn page_keys(edit app: App, enter_help: Str) {
+  if ui.is_pressed(:enter, help: enter_help) { app.carry_on() }
+  if ui.is_pressed(:char('q'), help: "quit") { ui.quit() }
   ui.key_help()
 }
 

@@ -2,9 +2,16 @@
 
 type Player { app: App, session: ui.Session }
 
-fn Player.new() -> Player {
-  var player = Player { app: App.new(1), session: ui.Session.new((80, 24)) }
+fn Player.at_briefing(day: week.Day) -> Player {
+  var player = Player { app: App.new(1, day), session: ui.Session.new((80, 24)) }
   _ = player.screen()
+  player
+}
+
+// Returns a player who has just started on Monday.
+fn Player.new() -> Player {
+  var player = Player.at_briefing(:monday)
+  player.press("\r")
   player
 }
 
@@ -61,4 +68,71 @@ test "the roster shows who's coming and who's inside, and Tab picks whose route 
   expect player.app.watched() != first
   player.press("\t")
   expect player.app.watched() == first
+}
+
+test "each briefing fits, and the day waits for Enter" {
+  day = each(week.Day.all)
+  var player = Player.at_briefing(day)
+  player.wait(1s)
+  screen = player.screen()
+  expect screen.contains(day.newcomer.description) and screen.contains("start the mower")
+  expect not screen.contains("…") and player.app.farm.maze.now == 0
+}
+
+test "a pause stops every clock" {
+  var player = Player.new()
+  player.wait(5s)
+  player.press(" ")
+  before = player.app.farm
+  player.press("w")
+  player.wait(5s)
+  expect player.screen().contains("Paused") and player.app.farm == before
+  player.press(" ")
+  player.wait(1s)
+  expect player.app.farm.maze.now == 60
+}
+
+test "q pauses first, and quits from there" {
+  var player = Player.new()
+  player.press("q")
+  expect not player.session.has_quit()
+  player.press("q")
+  expect player.session.has_quit()
+}
+
+test "the day can be restarted from a pause" {
+  var player = Player.new()
+  player.wait(5s)
+  player.press(" r")
+  expect player.app == App.new(1, :monday)
+}
+
+test "the game waits while the terminal is too small" {
+  var player = Player.new()
+  player.session.resize(each((79, 24), (80, 23), (1, 1)))
+  _ = player.screen()
+  player.wait(1s)
+  expect player.app.farm.maze.now == 0
+  player.session.resize((131, 50))
+  _ = player.screen()
+  player.wait(1s)
+  expect player.app.farm.maze.now == 10 and player.screen().contains("OUT")
+}
+
+test "a day with no steering ends at the exit book, and has to be played again" {
+  var player = Player.at_briefing(:saturday)
+  player.press("\r")
+  while player.app.phase is :mowing { player.app.tick() }
+  screen = player.screen()
+  expect screen.contains("try Saturday") and not screen.contains("…")
+  for entry in player.app.farm.maze.book() {
+    expect screen.lines().any(
+      line => line.contains("{entry.guest.name} ")
+        and line.contains("{entry.ticks / 10}.{entry.ticks % 10}s")
+        and line.contains(entry.verdict().name)
+    )
+  }
+
+  player.press("\r")
+  expect player.app == App.new(1, :saturday)
 }
