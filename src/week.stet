@@ -10,9 +10,9 @@ pub table Day | title: Str  | newcomer: Habit | guests: Size | quota: Size | gap
   monday      | "Monday"    | :left_wall      | 3            | 2           | 25
   tuesday     | "Tuesday"   | :chaser         | 4            | 2           | 20
   wednesday   | "Wednesday" | :right_wall     | 5            | 3           | 18
-  thursday    | "Thursday"  | :strider        | 6            | 4           | 16
-  friday      | "Friday"    | :loner          | 7            | 5           | 14
-  saturday    | "Saturday"  | :explorer       | 9            | 6           | 12
+  thursday    | "Thursday"  | :strider        | 6            | 3           | 16
+  friday      | "Friday"    | :loner          | 7            | 4           | 14
+  saturday    | "Saturday"  | :explorer       | 9            | 5           | 12
 }
 
 // The initials differ, since they stand for the visitors on the map.
