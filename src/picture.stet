@@ -54,7 +54,7 @@ fn draw_field(edit frame: Frame, corn: Field, route: Set<Spot>) {
         put(edit frame, spot, stage.glyphs, style)
       }
     } else {
-      put(edit frame, spot, "▒▒", Style { color: leaf_color(spot), background: :numbered(22) })
+      put(edit frame, spot, "ΨΨ", Style { color: stalk_color(spot), background: :numbered(22) })
     }
   }
 
@@ -74,9 +74,13 @@ fn fence_glyphs(spot: Spot) -> Str {
   }
 }
 
-// Mottles the standing corn.
-fn leaf_color(spot: Spot) -> Color {
-  :numbered(if (spot.x * spot.x + 3 * spot.y * spot.y + spot.x * spot.y) % 7 < 2 { 28 } else { 22 })
+// Mottles the standing corn, with a ripe stalk here and there.
+fn stalk_color(spot: Spot) -> Color {
+  match (spot.x * spot.x + 3 * spot.y * spot.y + 5 * spot.x * spot.y + spot.y) % 11 {
+    0 => :numbered(142)
+    1..=3 => :numbered(64)
+    else => :numbered(28)
+  }
 }
 
 table mower_glyphs(heading: Heading) -> Str {

@@ -47,7 +47,7 @@ fn draw_bar(edit frame: Frame, row: Int, guest: Guest, ticks_inside: Size) {
   for cell in 0..bar_width {
     moment: Size = guest.longest() * (cell + 1) / bar_width
     verdict = guest.verdict(moment)
-    glyph = if moment <= ticks_inside { "█" } else if verdict is :delighted { "═" } else { "─" }
+    glyph = if moment <= ticks_inside { "■" } else if verdict is :delighted { "═" } else { "─" }
     frame.put(1 + cell, row, glyph, Style { color: verdict_color(verdict) })
   }
 }

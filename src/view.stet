@@ -1,7 +1,7 @@
 // What the screen shows, and what each key does.
 import extra/term_ui as ui
 import extra/tui { Key, Style }
-import ./app { App }
+import ./app { App, Phase }
 import ./grid { Heading }
 import ./pages
 import ./picture
@@ -46,9 +46,18 @@ fn farm_screen(app: App) {
   })
 
   ui.column(height: :fixed(book_rows), padding: (1, 0), () => pages.latest_entries(app, book_rows))
-  ui.label(" Arrows, WASD or HJKL steer   Tab watch another   Space pause", style: Style {
-    dim: true,
-  })
+  help_line(app.phase)
+}
+
+// A pause leaves the map in view, so that the player can plan.
+fn help_line(phase: Phase) {
+  if phase is :paused {
+    help = " Paused   Space mow on   Tab watch another   R restart the day   Q quit"
+    ui.label(help.pad_end(width), style: Style { reverse: true })
+  } else {
+    help = " Arrows, WASD or HJKL steer   Tab watch another   Space pause   Q quit"
+    ui.label(help, style: Style { dim: true })
+  }
 }
 
 fn controls(edit app: App) {
@@ -61,20 +70,25 @@ fn controls(edit app: App) {
       // Q is next to W and A, so a slip of the finger only pauses.
       if ui.is_pressed(:char(' ')) or ui.is_pressed(:char('q')) { app.pause() }
     }
-    :briefing => ui.dialog("briefing", app.day.title, width: :fixed(66), gap: 1, () => {
+    :briefing => page(app.day.title, () => {
       pages.briefing(app)
       page_keys(edit app, "start the mower")
     })
-    :paused => ui.dialog("paused", "Paused", width: :fixed(50), () => {
-      if ui.is_pressed(:char(' ')) { app.carry_on() }
-      if ui.is_pressed(:char('r'), help: "restart the day") { app.restart_day() }
-      page_keys(edit app, "mow on")
-    })
-    :closed => ui.dialog("book", "{app.day.title}'s exit book", width: :fixed(76), gap: 1, () => {
+    :paused => {
+      if ui.is_pressed(:char(' ')) or ui.is_pressed(:enter) { app.carry_on() }
+      if ui.is_pressed(:tab) { app.watch_next() }
+      if ui.is_pressed(:char('r')) { app.restart_day() }
+      if ui.is_pressed(:char('q')) { ui.quit() }
+    }
+    :closed => page("{app.day.title}'s exit book", () => {
       pages.exit_book(app)
       page_keys(edit app, "go on")
     })
   }
+}
+
+fn page(title: Str, children: fn()) {
+  ui.dialog(title, title, width: :fixed(width), () => ui.column(gap: 1, padding: (2, 1), children))
 }
 
 fn page_keys(edit app: App, enter_help: Str) {

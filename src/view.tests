@@ -37,7 +37,7 @@ test "the maze has two gates, and its paths grow over" {
   before = player.screen()
   expect before.contains("IN") and before.contains("OUT")
   player.wait(20s)
-  expect player.screen().count("▒") > before.count("▒")
+  expect player.screen().count("Ψ") > before.count("Ψ")
 }
 
 test "the arrows, WASD and HJKL all steer" {
