@@ -1,6 +1,6 @@
 // One day on the farm: the maze and the mower together.
 import random
-import ./grid { Heading }
+import ./grid { Heading, Spot }
 import ./layout
 import ./maze { Maze }
 import ./mower { Mower }
@@ -26,6 +26,16 @@ pub fn Farm.new(seed: Int, day: Day) -> Farm {
 pub fn Farm.steer(edit self, heading: Heading) { @mower.steer(heading) }
 
 pub fn Farm.tick(edit self) {
+  // A cell is a tick closer to closing unless the mower or a visitor is on it.
+  claim every spot: Spot {
+    if spot != @mower.at and not @maze.people().has(spot) {
+      @maze.corn.clearance(spot) == max((old @maze.corn).clearance(spot) - 1, 0)
+    }
+  }
+
+  // The mower moves, or is a tick closer to moving.
+  claim @mower.at != old @mower.at or @mower.ticks_to_move == old @mower.ticks_to_move - 1
+
   @maze.tick([@mower.at, @mower.behind])
   @mower.drive(@maze.corn, @maze.people())
   @maze.mow(@mower.at)

@@ -10,13 +10,28 @@ pub type Maze {
   pub readonly visits: List<Visit>,
   pub readonly now: Size = 0,
 }
+  // Corn never closes on a visitor.
+  claim every visit in @visits {
+    if visit.stage is :inside(walker) { @corn.is_open(walker.at) }
+  }
+
+  // Everyone comes in, and nobody stays for ever.
+  claim every visit in @visits { visit.is_on_schedule(@now) }
 
 pub fn Maze.new(take corn: Field, guests: [Guest]) -> Maze {
   Maze { corn, visits: guests.map(guest => Visit { guest }) }
 }
 
 // Returns the cells that people are standing on.
-pub fn Maze.people(self) -> List<Spot> { @visits.filter_map(visit => visit.spot()) }
+pub fn Maze.people(self) -> List<Spot> { spots_of(@visits) }
+
+fn spots_of(visits: [Visit]) -> List<Spot> {
+  claim every spot: Spot {
+    result.has(spot) == any visit in visits { visit.spot() == spot }
+  }
+
+  visits.filter_map(visit => visit.spot())
+}
 
 // Returns the places in `visits` of those who are in the maze now.
 pub fn Maze.inside(self) -> List<Int> {
@@ -30,6 +45,14 @@ pub fn Maze.inside(self) -> List<Int> {
 
 // Returns the exit book, in the order that people left.
 pub fn Maze.book(self) -> List<Entry> {
+  // It has one line for each visit that has ended, with that visit's own guest and ticks.
+  claim result.size == @visits.count(visit => visit.stage is :gone(_, _))
+  claim every visit in @visits {
+    if visit.stage is :gone(ticks, was_fetched) {
+      result.has(Entry { guest: visit.guest, ticks, was_fetched })
+    }
+  }
+
   @visits.filter_map(visit => visit.entry()).sorted_by(entry => entry.departure())
 }
 
@@ -39,8 +62,23 @@ pub fn Maze.mow(edit self, spot: Spot) { @corn.clear(spot, mown_ticks) }
 
 // Lets one tick pass. Everyone looks before anyone moves, so their order doesn't matter.
 pub fn Maze.tick(edit self, machinery: [Spot]) {
+  claim @now == old @now + 1 and @visits.size == (old @visits).size
+  claim every place, visit in @visits { (old @visits)[place].leads_to(visit, @now, old @corn) }
+
+  // Nobody steps into the mower's way.
+  claim every spot in machinery {
+    if spot.is_lane() and not (old self).people().has(spot) { not @people().has(spot) }
+  }
+
+  // The corn grows wherever nobody is standing.
+  claim every spot: Spot {
+    if not @people().has(spot) {
+      @corn.clearance(spot) == max((old @corn).clearance(spot) - 1, 0)
+    }
+  }
+
   people = @people()
   @now += 1
   @visits = @visits.map(visit => visit.at_tick(@now, @corn, people, machinery))
-  @corn.grow(@people())
+  @corn.grow(spots_of(@visits))
 }

@@ -23,8 +23,43 @@ pub fn Visit.entry(self) -> Entry? {
   Entry { guest: @guest, ticks, was_fetched }
 }
 
+// A guest is inside from their arrival, and has gone by the time that their patience runs out.
+pub spec fn Visit.is_on_schedule(self, now: Int) -> Bool {
+  match @stage {
+    :expected => now < @guest.arrival
+    :inside(_) => @guest.arrival <= now < @guest.arrival + @guest.patience()
+    :gone(ticks, _) => @guest.arrival + ticks <= now
+  }
+}
+
+// What one tick may do to a visit, where `now` is the new tick and `corn` is what stood before it.
+pub spec fn Visit.leads_to(self, later: Visit, now: Int, corn: Field) -> Bool {
+  later.guest == @guest and match (@stage, later.stage) {
+    (:expected, :expected) => true
+    (:expected, :inside(walker)) => now == @guest.arrival and walker.at == corn.gates.entrance
+    (:inside(walker), :inside(moved)) => moved.at != corn.gates.exit
+      and (moved.at == walker.at or (are_neighbors(walker.at, moved.at) and corn.is_open(moved.at)))
+    (:inside(walker), :gone(ticks, was_fetched)) => ticks == now - @guest.arrival
+      and if was_fetched {
+        ticks == @guest.patience()
+      } else {
+        walker.at == corn.gates.exit or are_neighbors(walker.at, corn.gates.exit)
+      }
+    (:gone(_, _), _) => later.stage == @stage
+    else => false
+  }
+}
+
+spec fn are_neighbors(a: Spot, b: Spot) -> Bool { (a.x - b.x).abs() + (a.y - b.y).abs() == 1 }
+
 // Returns this visit as it is at the tick `now`, which is one later than it was.
 pub fn Visit.at_tick(self, now: Size, corn: Field, people: [Spot], machinery: [Spot]) -> Visit {
+  proved require @is_on_schedule(now - 1)
+  claim result.is_on_schedule(now) and @leads_to(result, now, corn)
+  claim if result.spot() is some(spot) {
+    @spot() == spot or spot == corn.gates.entrance or not machinery.has(spot)
+  }
+
   stage: Stage = match @stage {
     :expected if now == @guest.arrival => :inside(Walker { at: corn.gates.entrance, facing: :east })
     :inside(walker) => {
@@ -50,6 +85,9 @@ pub fn Visit.at_tick(self, now: Size, corn: Field, people: [Spot], machinery: [S
 }
 
 fn Walker.step(self, habit: Habit, corn: Field, people: [Spot], machinery: [Spot]) -> Walker {
+  claim result == self
+    or (are_neighbors(@at, result.at) and corn.is_open(result.at) and not machinery.has(result.at))
+
   turn = habit.choose(sight.look_around(corn, @at, @facing, people, machinery)) else return self
   facing = @facing.after(turn)
   Walker { at: @at.next(facing) else panic("a way in sight is on the farm"), facing }
