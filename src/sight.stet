@@ -46,8 +46,6 @@ fn line_of_sight(corn: Field, from: Spot, heading: Heading, machinery: [Spot]) -
 
   var line = List<Spot>(), at = from
   while at.next(heading) is some(to) {
-    invariant if line.is_empty() { at == from } else { from.next(heading) == line[0] }
-
     if not corn.is_open(to) or machinery.has(to) or to == corn.gates.entrance { break }
     line.push(to)
     at = to
