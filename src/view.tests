@@ -1,4 +1,5 @@
 // A Session runs the view with no terminal.
+import ./autopilot { Autopilot }
 
 type Player { app: App, session: ui.Session }
 
@@ -135,4 +136,29 @@ test "a day with no steering ends at the exit book, and has to be played again" 
 
   player.press("\r")
   expect player.app == App.new(1, :saturday)
+}
+
+test "no run of keys and waits breaks the screen" (day: week.Day, choices: List<u8>) {
+  var player = Player.at_briefing(day)
+  for choice in choices.first_items(30) {
+    events = player.session.active_events()
+    player.session.send_event(events[choice % events.size])
+    expect player.screen().contains("MOWING THE LIVING MAZE")
+    if player.session.has_quit() { return }
+    player.wait(300ms)
+  }
+}
+
+test "the last page gives the week's stars" {
+  set_time_limit(120s)
+  var player = Player.at_briefing(:saturday), pilot = Autopilot.new(4)
+  player.press("\r")
+  while player.app.phase is :mowing {
+    if pilot.next_key(player.app.farm) is some(heading) { player.app.steer(heading) }
+    player.app.tick()
+  }
+
+  screen = player.screen()
+  expect screen.contains("That's the week, with {player.app.stars()} stars")
+  expect screen.contains("go on") and not screen.contains("…")
 }
