@@ -1,5 +1,4 @@
 // The corn, and how it's cut, trodden down and grows back.
-import arrays
 import ./grid { Spot, columns, rows }
 import ./ticks
 
@@ -46,6 +45,13 @@ pub fn Field.grow(edit self, feet: [Spot]) {
 
   claim every spot: Spot { @clearance(spot) <= 60 * ticks.per_second }
 
-  @cells = arrays.map(@cells, row => arrays.map(row, left => max(left - 1, 0)))
+  for edit row in @cells { row = grown(row) }
   for spot in feet { @clear(spot, trodden_ticks) }
+}
+
+fn grown(take row: [Clearance; columns]) -> [Clearance; columns] {
+  claim every x in 0..columns { result[x] == max((old row)[x] - 1, 0) }
+
+  for edit clearance in row { clearance = max(clearance - 1, 0) }
+  row
 }
