@@ -14,7 +14,9 @@ const faint = Style { dim: true }
 pub fn briefing(app: App) {
   day = app.day
   ui.text(
-    "Your mower can't stop, and the corn grows back unless feet keep it down. Keep each visitor lost for as long as they paid for, and then mow them a way OUT. Anyone who sees the exit walks straight to it."
+    "Your mower can't stop, and the corn grows back unless feet keep it down. "
+      + "Keep each visitor lost for as long as they paid for, and then mow them a way OUT. "
+      + "Anyone who sees the exit walks straight to it."
   )
   ui.styled_text([
     Run { text: "Their color says how they'd leave now: " },

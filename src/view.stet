@@ -52,10 +52,10 @@ fn farm_screen(app: App) {
 // A pause leaves the map in view, so that the player can plan.
 fn help_line(phase: Phase) {
   if phase is :paused {
-    help = " Paused   Space mow on   Tab watch another   R restart the day   Q quit"
+    help = " Paused   Space mow on   Tab watch another   r restart the day   q quit"
     ui.label(help.pad_end(width), style: Style { reverse: true })
   } else {
-    help = " Arrows, WASD or HJKL steer   Tab watch another   Space pause   Q quit"
+    help = " Arrows, WASD or HJKL steer   Tab watch another   Space pause   q quit"
     ui.label(help, style: Style { dim: true })
   }
 }
