@@ -12,3 +12,16 @@
 4. Visitors choose turns only from their own habit and what they can see, and never walk through corn.
 5. Each visit is graded on the exact ticks between entry and exit.
 6. Everyone who goes in comes out, and is in the exit book exactly once.
+
+## Other rules
+- Lanes run along every second row and column. The corn between them can't be cut, and the mower can't leave by a gate.
+- The mower takes 2 ticks to cross an open cell, and 3 to cut standing corn. A visitor takes 4.
+- The mower remembers two turns. One that's blocked at its crossing is forgotten.
+- At the fence or a person, the mower turns right, or else left, or else back. Between crossings, it can only turn back.
+- Visitors see in four straight lines, as far as the corn, the fence or the mower. They can pass each other and share a cell.
+- Only a loner turns back before a dead end, though anyone does for an exit in sight.
+- Nobody leaves by the entrance. If it has grown over, a guest waits in the gate, and their time runs.
+- The farmer fetches a guest 10 seconds after their last chance of delight. That's the time that the book records.
+- A visit within a twentieth of the wish earns three stars, and one within an eighth earns two.
+- A day that's lost or restarted is played again with the same maze and guests, and its stars are dropped. After Saturday, a new week begins with the next seed.
+- No time passes in a pause, on a page, or while the terminal is too small.
