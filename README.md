@@ -30,7 +30,7 @@ Let the corn pen in someone who's early. People won't pass the mower, so you can
 - A cell that nobody is on gets a tick closer to closing on every tick, and never has more than 600 to go. A tick is a tenth of a second.
 - The mower moves on by one cell at least every third tick, and is never on the same cell as a visitor.
 - A visitor only steps to a neighboring cell that's open.
-- Every guest comes in at their time, and is out by a fixed time after it. The book has one line for each who's out, with the exact ticks from entry to exit. It says bored just when that's under three quarters of their wish, and stranded just when it's over five quarters.
+- Every guest comes in at their time, and is out at most 100 ticks after five quarters of their wish. Nobody is fetched sooner. The book has one line for each who's out, with the exact ticks from entry to exit. It says bored just when that's under three quarters of their wish, and stranded just when it's over five quarters.
 
 ## What's only tested
 - What visitors see, and which way each habit turns. The choice is a function that's given only the habit and the ways in sight, and a test changes everything that's out of view.

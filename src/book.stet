@@ -22,8 +22,16 @@ const fetch_delay = 10 * ticks.per_second
 pub fn Guest.shortest(self) -> Size { @wish - @wish / 4 }
 pub fn Guest.longest(self) -> Size { @wish + @wish / 4 }
 
+// The rule for the farmer, who comes 100 ticks after five quarters of the wish. Claims use this
+// and not `patience`, so that a slip in the code can't move their limit too.
+pub spec fn Guest.time_limit(self) -> Int { 5 * @wish / 4 + 100 }
+
 // The length of a visit that ends with the farmer.
-pub fn Guest.patience(self) -> Size { @longest() + fetch_delay }
+pub fn Guest.patience(self) -> Size {
+  claim result == @time_limit()
+
+  @longest() + fetch_delay
+}
 
 pub fn Guest.verdict(self, visit_ticks: Size) -> Verdict {
   claim (result is :bored) == (4 * visit_ticks < 3 * @wish)
@@ -31,7 +39,7 @@ pub fn Guest.verdict(self, visit_ticks: Size) -> Verdict {
 
   // Nobody who got just what they paid for complains, and nobody who's fetched is called happy.
   claim if visit_ticks == @wish { result is :delighted }
-  claim if visit_ticks >= @patience() { result is :stranded }
+  claim if visit_ticks >= @time_limit() { result is :stranded }
 
   if visit_ticks < @shortest() {
     :bored

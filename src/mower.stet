@@ -19,7 +19,7 @@ pub type Mower {
   planned: List<Heading> = [],
 }
   claim @at.is_lane() and @behind.is_lane() and @behind.next(@heading) == @at
-  claim 1 <= @ticks_to_move <= cutting_pace
+  claim 1 <= @ticks_to_move <= 3  // This is the rule's number, so that it can judge the paces.
 
 // Returns a mower in the middle of the field, heading east.
 pub fn Mower.new() -> Mower {

@@ -23,12 +23,13 @@ pub fn Visit.entry(self) -> Entry? {
   Entry { guest: @guest, ticks, was_fetched }
 }
 
-// A guest is inside from their arrival, and has gone by the time that their patience runs out.
+// A guest is inside from their arrival, and has gone by their time limit. Nobody is fetched early.
 pub spec fn Visit.is_on_schedule(self, now: Int) -> Bool {
   match @stage {
     :expected => now < @guest.arrival
-    :inside(_) => @guest.arrival <= now < @guest.arrival + @guest.patience()
-    :gone(ticks, _) => @guest.arrival + ticks <= now
+    :inside(_) => @guest.arrival <= now < @guest.arrival + @guest.time_limit()
+    :gone(ticks, was_fetched) => @guest.arrival + ticks <= now
+      and if was_fetched { ticks == @guest.time_limit() } else { ticks <= @guest.time_limit() }
   }
 }
 
@@ -41,7 +42,7 @@ pub spec fn Visit.leads_to(self, later: Visit, now: Int, corn: Field) -> Bool {
       and (moved.at == walker.at or (are_neighbors(walker.at, moved.at) and corn.is_open(moved.at)))
     (:inside(walker), :gone(ticks, was_fetched)) => ticks == now - @guest.arrival
       and if was_fetched {
-        ticks == @guest.patience()
+        ticks == @guest.time_limit()
       } else {
         walker.at == corn.gates.exit or are_neighbors(walker.at, corn.gates.exit)
       }
