@@ -2,7 +2,7 @@
 import ./farm { Farm }
 import ./forecast { Forecast }
 import ./grid { Heading, Spot }
-import ./week { Day }
+import ./week { Day, count_within_wish }
 
 pub type Phase = briefing | mowing | paused | closed
 
@@ -44,6 +44,15 @@ pub fn App.pause(edit self) {
 
 // Leaves the page that's showing.
 pub fn App.carry_on(edit self) {
+  // The player goes on just when the day has ended with its quota delighted.
+  claim if old @phase is :closed
+      and count_within_wish((old @farm).maze.book()) >= (old @day).quota {
+    @day == ((old @day).next() else :monday)
+      and @seed == old @seed + (if old @day is :saturday { 1 } else { 0 })
+  } else {
+    @day == old @day and @seed == old @seed
+  }
+
   match @phase {
     :briefing | :mowing | :paused => @phase = :mowing
     :closed if not @is_won() => @restart_day()

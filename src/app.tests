@@ -56,3 +56,12 @@ test "after Saturday is won, a new week begins" {
   app.carry_on()
   expect app == App.new(2, :monday)
 }
+
+test "a day that's one guest short is played again, and only its own stars are dropped" {
+  var app = App { ..App.new(1, :monday), earlier_stars: 7 }
+  app.carry_on()
+  while app.phase is :mowing { app.tick() }
+  expect week.delighted_count(app.farm.maze.book()) == 1 and app.stars() > 7
+  app.carry_on()
+  expect app == App { ..App.new(1, :monday), earlier_stars: 7 }
+}

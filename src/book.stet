@@ -55,6 +55,8 @@ pub fn Entry.verdict(self) -> Verdict { @guest.verdict(@ticks) }
 // A delighted guest gives more stars the closer the visit was to their wish.
 pub fn Entry.stars(self) -> Int {
   claim 0 <= result <= 3 and (result > 0) == (@verdict() is :delighted)
+  claim (result == 3) == (20 * (@ticks - @guest.wish).abs() <= @guest.wish)
+  claim (result >= 2) == (8 * (@ticks - @guest.wish).abs() <= @guest.wish)
 
   if @verdict() is not :delighted { return 0 }
   miss = (@ticks - @guest.wish).abs()
