@@ -1,5 +1,8 @@
 // Plays whole days with random steering, and watches the rules from outside.
 import ./grid { Spot }
+import ./model { Model, cell_of, step_of }
+import ./book
+import ./habit
 
 fn distance(a: Spot, b: Spot) -> Int { (a.x - b.x).abs() + (a.y - b.y).abs() }
 
@@ -48,6 +51,63 @@ test "the rules hold all day, however the mower is driven" {
   book = farm.maze.book()
   expect book.size == day.guests
   expect Map.of(book, entry => (entry.guest.name, Int(entry.ticks))) == ticks_seen_inside
+}
+
+fn expect_same_visitors(farm: Farm, plain: Model) {
+  for place, person in plain.people {
+    match farm.maze.visits[place].stage {
+      :expected => expect person.at is none and not person.has_gone
+      :inside(walker) => {
+        expect (cell_of(walker.at), step_of(walker.facing)) == (person.at, person.facing)
+      }
+      :gone(ticks, was_fetched) => {
+        expect person.has_gone and ticks == person.ticks and was_fetched == person.was_fetched
+      }
+    }
+  }
+}
+
+fn expect_same_corn(farm: Farm, plain: Model) {
+  for spot in grid.all_spots() {
+    expect farm.maze.corn.clearance(spot) == plain.ticks_left(cell_of(spot))
+  }
+}
+
+fn play_beside_model(take farm: Farm, edit rng: random.Rng) {
+  var plain = Model.new(farm)
+  while plain.people.any(person => not person.has_gone) {
+    expect not farm.maze.is_over()
+    if rng.chance(0.3) { farm.steer(reckless_heading(farm, edit rng)) }
+    plain.walk([cell_of(farm.mower.at), cell_of(farm.mower.behind)])
+    farm.tick()
+    plain.mow(cell_of(farm.mower.at))
+
+    expect_same_visitors(farm, plain)
+    if plain.now % 25 == 0 { expect_same_corn(farm, plain) }
+  }
+
+  expect farm.maze.is_over()
+}
+
+test "all day, the farm does just what a plain model does" (seed: u32, day: Day) {
+  set_time_limit(120s)
+  var rng = random.new(seed)
+  play_beside_model(Farm.new(seed, day), edit rng)
+}
+
+// A real day spreads its guests out, so this is where they meet most.
+test "a crowd of any habits, close behind each other, walks as the model does" (seed: u32) {
+  set_time_limit(120s)
+  var rng = random.new(seed)
+  guests = List.filled_by(12, index => book.Guest {
+    name: "Guest {index}",
+    habit: habit.Habit.all[rng.below(6)],
+    wish: 100 + rng.below(300),
+    arrival: 1 + rng.below(100),
+  })
+
+  farm = Farm.new(seed, :monday)
+  play_beside_model(Farm { ..farm, maze: Maze.new(farm.maze.corn, guests) }, edit rng)
 }
 
 test "a seed repeats its day, and another seed doesn't" {

@@ -77,6 +77,27 @@ test "a guest waits at an entrance that has grown over, and their time runs" {
   expect maze.finish() == [("chaser", 144, :delighted)]
 }
 
+// Returns where someone who comes to the crossing at (3, 1) goes next, with another guest at
+// `other`.
+fn next_cell(habit: Habit, other: Spot) -> Spot? {
+  visits = [(habit, at(3, 1)), (Habit.strider, other)].map(((each_habit, spot)) => Visit {
+    guest: guest(each_habit, arrival: 1),
+    stage: :inside(visit.Walker { at: spot, facing: :east }),
+  })
+
+  var maze = Maze { ..drawn([".......", "##.###.", "##....."], 1, []), visits, now: 4 }
+  maze.tick([])
+  maze.visits[0].spot()
+}
+
+test "a chaser turns toward someone in sight, a loner turns away, and neither sees round a corner" {
+  (ahead, down_the_side_lane, round_a_corner) = (at(7, 1), at(3, 3), at(5, 3))
+  expect next_cell(:chaser, down_the_side_lane) == at(3, 2)
+  expect next_cell(:chaser, round_a_corner) == at(4, 1)
+  expect next_cell(:loner, ahead) == at(3, 2)
+  expect next_cell(:loner, at(7, 2)) == at(4, 1)
+}
+
 test "people turn back from the mower" {
   var maze = drawn(["........................."], 1, [guest(:strider)])
   for _ in 0..100 {

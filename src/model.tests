@@ -1,0 +1,125 @@
+// A plain version of the farm, written from NOTES.md, for tests to compare the real one with.
+// It mustn't share the game's helpers or constants, or one slip would change both.
+import ./book { Guest }
+import ./farm { Farm }
+import ./grid { Heading, Spot }
+
+// A place on the farm, or one step across it.
+pub data Cell { x: Int, y: Int }
+
+pub fn cell_of(spot: Spot) -> Cell { Cell { x: spot.x, y: spot.y } }
+
+pub table step_of(heading: Heading) -> Cell {
+  :north => Cell { x: 0, y: -1 }
+  :east  => Cell { x: 1, y: 0 }
+  :south => Cell { x: 0, y: 1 }
+  :west  => Cell { x: -1, y: 0 }
+}
+
+fn Cell.plus(self, step: Cell) -> Cell { Cell { x: @x + step.x, y: @y + step.y } }
+fn Cell.right(self) -> Cell { Cell { x: -@y, y: @x } }
+fn Cell.left(self) -> Cell { Cell { x: @y, y: -@x } }
+fn Cell.back(self) -> Cell { Cell { x: -@x, y: -@y } }
+
+// `at` is none before they come in and after they've gone. `ticks` counts their time inside.
+pub data Person {
+  guest: Guest,
+  at: Cell? = none,
+  facing: Cell = Cell { x: 1, y: 0 },
+  ticks: Int = 0,
+  has_gone: Bool = false,
+  was_fetched: Bool = false,
+}
+
+// `closes_at` has the tick at which each cell is corn again.
+pub data Model {
+  entrance: Cell,
+  exit: Cell,
+  closes_at: Map<Cell, Int>,
+  people: List<Person>,
+  now: Int = 0,
+}
+
+// Copies the first maze and the guest list from a farm that hasn't opened yet.
+pub fn Model.new(farm: Farm) -> Model {
+  corn = farm.maze.corn
+  Model {
+    entrance: cell_of(corn.gates.entrance),
+    exit: cell_of(corn.gates.exit),
+    closes_at: Map.of(grid.all_spots(), spot => (cell_of(spot), Int(corn.clearance(spot)))),
+    people: farm.maze.visits.map(visit => Person { guest: visit.guest }),
+  }
+}
+
+pub fn Model.ticks_left(self, cell: Cell) -> Int { max(@closes_at[cell] - @now, 0) }
+
+pub fn Model.mow(edit self, cell: Cell) { @closes_at[cell] = @now + 400 }
+
+// Lets one tick pass for the visitors and the corn. People keep off the `blocked` cells.
+pub fn Model.walk(edit self, blocked: [Cell]) {
+  @people = @people.map(person => @a_tick_later(person, blocked))
+  @now += 1
+  for cell in @people.filter_map(person => person.at) {
+    @closes_at[cell] = max(@closes_at[cell], @now + 150)
+  }
+}
+
+fn Model.a_tick_later(self, take person: Person, blocked: [Cell]) -> Person {
+  if @now + 1 == person.guest.arrival { return Person { ..person, at: @entrance } }
+  var at = person.at else return person
+  person.ticks += 1
+  if person.ticks % 4 == 0 and @choice(person, at, blocked) is some(step) {
+    at = at.plus(step)
+    person.facing = step
+  }
+
+  person.was_fetched = at != @exit and 4 * (person.ticks - 99) > 5 * person.guest.wish
+  person.has_gone = at == @exit or person.was_fetched
+  person.at = if person.has_gone { none } else { at }
+  person
+}
+
+fn Model.in_sight(self, from: Cell, step: Cell, blocked: [Cell]) -> List<Cell> {
+  var cells = List<Cell>(), cell = from.plus(step)
+  while 0 < cell.x < 26 and 0 < cell.y < 18 and @ticks_left(cell) > 0 and not blocked.has(cell) {
+    cells.push(cell)
+    cell = cell.plus(step)
+  }
+
+  if cell == @exit { cells.push(cell) }
+  cells
+}
+
+fn Model.nearest_person(self, cells: [Cell]) -> Int? {
+  cells.find_where(cell => @people.any(person => person.at == cell))
+}
+
+// Returns the step that this person takes, or none if they're shut in.
+fn Model.choice(self, person: Person, at: Cell, blocked: [Cell]) -> Cell? {
+  ahead = person.facing
+  (left, right, back) = (ahead.left(), ahead.right(), ahead.back())
+  seen = Map.of([ahead, left, right, back], step => (step, @in_sight(at, step, blocked)))
+  for step, cells in seen {
+    if cells.has(@exit) { return step }
+  }
+
+  preferred = match person.guest.habit {
+    :left_wall => [left, ahead, right]
+    :right_wall => [right, ahead, left]
+    :chaser => [ahead, left, right]
+    :strider | :loner => [ahead, right, left]
+    :explorer => [left, right, ahead]
+  }
+
+  onward = preferred.filter(step => not seen[step].is_empty())
+  open = if seen[back].is_empty() { onward } else { onward + [back] }
+  favorite = match person.guest.habit {
+    :left_wall | :right_wall => onward.first()
+    :chaser => onward.min_by(step => @nearest_person(seen[step]) else 99)
+    :strider => onward.max_by(step => seen[step].size)
+    :loner => open.first_where(step => @nearest_person(seen[step]) is none)
+    :explorer => onward.min_by(step => @ticks_left(at.plus(step)))
+  }
+
+  favorite else open.first()
+}
