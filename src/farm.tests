@@ -77,11 +77,17 @@ fn play_beside_model(take farm: Farm, edit rng: random.Rng) {
   var plain = Model.new(farm)
   while plain.people.any(person => not person.has_gone) {
     expect not farm.maze.is_over()
-    if rng.chance(0.3) { farm.steer(reckless_heading(farm, edit rng)) }
-    plain.walk([cell_of(farm.mower.at), cell_of(farm.mower.behind)])
-    farm.tick()
-    plain.mow(cell_of(farm.mower.at))
+    while rng.chance(0.25) {
+      heading = reckless_heading(farm, edit rng)
+      farm.steer(heading)
+      plain.steer(heading)
+    }
 
+    farm.tick()
+    plain.tick()
+
+    expect cell_of(farm.mower.at) == plain.mower.at
+    expect cell_of(farm.mower.behind) == plain.mower.behind()
     expect_same_visitors(farm, plain)
     if plain.now % 25 == 0 { expect_same_corn(farm, plain) }
   }

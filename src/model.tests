@@ -21,6 +21,10 @@ fn Cell.right(self) -> Cell { Cell { x: -@y, y: @x } }
 fn Cell.left(self) -> Cell { Cell { x: @y, y: -@x } }
 fn Cell.back(self) -> Cell { Cell { x: -@x, y: -@y } }
 
+fn Cell.is_lane(self) -> Bool {
+  0 < @x < 26 and 0 < @y < 18 and not (@x % 2 == 0 and @y % 2 == 0)
+}
+
 // `at` is none before they come in and after they've gone. `ticks` counts their time inside.
 pub data Person {
   guest: Guest,
@@ -31,12 +35,23 @@ pub data Person {
   was_fetched: Bool = false,
 }
 
+// `keys` is the turns that it remembers.
+pub data Machine {
+  at: Cell = Cell { x: 13, y: 9 },
+  facing: Cell = Cell { x: 1, y: 0 },
+  moves_at: Int = 2,
+  keys: List<Cell> = [],
+}
+
+pub fn Machine.behind(self) -> Cell { @at.plus(@facing.back()) }
+
 // `closes_at` has the tick at which each cell is corn again.
 pub data Model {
   entrance: Cell,
   exit: Cell,
   closes_at: Map<Cell, Int>,
   people: List<Person>,
+  mower: Machine = Machine {},
   now: Int = 0,
 }
 
@@ -53,7 +68,34 @@ pub fn Model.new(farm: Farm) -> Model {
 
 pub fn Model.ticks_left(self, cell: Cell) -> Int { max(@closes_at[cell] - @now, 0) }
 
-pub fn Model.mow(edit self, cell: Cell) { @closes_at[cell] = @now + 400 }
+pub fn Model.steer(edit self, heading: Heading) {
+  step = step_of(heading)
+  if step == (@mower.keys.last() else @mower.facing) { return }
+  if @mower.keys.size == 2 { @mower.keys[1] = step } else { @mower.keys.push(step) }
+}
+
+pub fn Model.tick(edit self) {
+  @walk([@mower.at, @mower.behind()])
+  if @now == @mower.moves_at { @move_mower() }
+  @closes_at[@mower.at] = @now + 400
+}
+
+fn Model.move_mower(edit self) {
+  (at, ahead) = (@mower.at, @mower.facing)
+  var steps: List<Cell> = [ahead, ahead.right(), ahead.left(), ahead.back()]
+  is_at_crossing = at.x % 2 == 1 and at.y % 2 == 1
+  if @mower.keys.first() is some(key) and (is_at_crossing or key == ahead or key == ahead.back()) {
+    steps.insert(0, @mower.keys.remove(0))
+  }
+
+  step = steps.first_where(each_step => {
+    to = at.plus(each_step)
+    to.is_lane() and @people.all(person => person.at != to)
+  }) else panic("the mower is boxed in")
+
+  (@mower.at, @mower.facing) = (at.plus(step), step)
+  @mower.moves_at = @now + (if @ticks_left(@mower.at) > 0 { 2 } else { 3 })
+}
 
 // Lets one tick pass for the visitors and the corn. People keep off the `blocked` cells.
 pub fn Model.walk(edit self, blocked: [Cell]) {
