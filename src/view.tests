@@ -1,37 +1,5 @@
-// A Session runs the view with no terminal.
 import ./autopilot { Autopilot }
-
-type Player { app: App, session: ui.Session }
-
-fn Player.at_briefing(day: week.Day) -> Player {
-  var player = Player { app: App.new(1, day), session: ui.Session.new((80, 24)) }
-  _ = player.screen()
-  player
-}
-
-// Returns a player who has just started on Monday.
-fn Player.new() -> Player {
-  var player = Player.at_briefing(:monday)
-  player.press("\r")
-  player
-}
-
-fn Player.screen(edit self) -> Text {
-  edit app = @app
-  @session.render((edit provider) => with ui.View = edit provider { show(edit app) }).text()
-}
-
-fn Player.press(edit self, keys: Str) {
-  @session.send_keys(keys)
-  _ = @screen()
-}
-
-fn Player.wait(edit self, time: Duration) {
-  for _ in 0..time.ms() / ticks.length.ms() {
-    @session.advance(ticks.length)
-    _ = @screen()
-  }
-}
+import ./player { Player }
 
 test "the maze has two gates, and its paths grow over" {
   var player = Player.new()
