@@ -165,3 +165,29 @@ fn Model.choice(self, person: Person, at: Cell, blocked: [Cell]) -> Cell? {
 
   favorite else open.first()
 }
+
+// What the book says of a visit of this length.
+pub fn Person.verdict(self) -> Str {
+  percent = 100.0 * F64(@ticks) / F64(@guest.wish)
+  if percent < 75.0 { "bored" } else if percent > 125.0 { "stranded" } else { "delighted" }
+}
+
+// Returns the place of the visitor whose route is shown unasked.
+pub fn Model.most_urgent(self) -> Int? {
+  inside =
+    List.filled_by(@people.size, place => place).filter(place => @people[place].at is not none)
+  hopeful = inside.filter(place => @people[place].verdict() != "stranded")
+  candidates = if hopeful.is_empty() { inside } else { hopeful }
+  candidates.min_by(place => @people[place].guest.arrival + @people[place].guest.wish)
+}
+
+// Returns the cells that this visitor would stand on in the next 12 seconds, with no mower.
+pub fn Model.route(self, place: Int) -> Set<Cell> {
+  var future = copy self, cells = Set<Cell>()
+  for _ in 0..120 {
+    future.walk([])
+    if future.people[place].at is some(cell) { _ = cells.add(cell) }
+  }
+
+  cells
+}

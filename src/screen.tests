@@ -1,0 +1,145 @@
+// The player steers by what the screen says. These tests read it back, character by character,
+// and compare it with the plain model.
+import random
+import extra/tui { Color, Style }
+import ./grid { Heading }
+import ./model { Cell, Model, Person }
+import ./player { Player }
+import ./week { Day }
+
+// The real game and the model, which are given the same keys and ticks.
+type Game { player: Player, plain: Model }
+
+fn Game.new(day: Day, seed: Int) -> Game {
+  var player = Player.at_briefing(day, seed)
+  player.press("\r")
+  Game { plain: Model.new(player.app.farm), player }
+}
+
+// It only draws when a test looks, since drawing every tick would be slow.
+fn Game.tick(edit self) {
+  @player.app.tick()
+  @plain.tick()
+}
+
+fn Game.steer(edit self, heading: Heading) {
+  @player.app.steer(heading)
+  @plain.steer(heading)
+}
+
+type Screen { rows: List<List<(Char, Style)>> }
+
+fn Game.look(edit self) -> Screen {
+  rows = @player.frame().runs().map(runs => {
+    var row = runs.flat_map(run => run.text.char_list().map(char => (char, run.style)))
+    row.grow_to(80, (' ', Style {}))
+    row
+  })
+
+  Screen { rows }
+}
+
+fn Screen.text(self, row: Int, from: Int, to: Int) -> Text {
+  @rows[row][from..to].map(((char, _)) => "{char}").join("")
+}
+
+fn Screen.style(self, row: Int, column: Int) -> Style { @rows[row][column].1 }
+
+// The map starts on the second row, with two characters for each cell.
+fn Screen.glyphs(self, cell: Cell) -> Text { @text(cell.y + 1, 2 * cell.x, 2 * cell.x + 2) }
+
+// These are README.md's blue, yellow and pink.
+fn verdict_shown(color: Color) -> Str? {
+  match color {
+    :numbered(39) => "bored"
+    :numbered(226) => "delighted"
+    :numbered(205) => "stranded"
+    else => none
+  }
+}
+
+fn visitor_glyphs(person: Person) -> Text {
+  initial = person.guest.name[..1]
+  match (person.facing.x, person.facing.y) {
+    (0, -1) => "{initial}^"
+    (1, 0) => "{initial}>"
+    (0, 1) => "{initial}v"
+    else => "<{initial}"
+  }
+}
+
+table mower_glyphs(step_x: Int, step_y: Int) -> Str {
+  0 | -1 => "▲▲"
+  1 | 0  => "►►"
+  0 | 1  => "▼▼"
+  _ | _  => "◄◄"
+}
+
+table corn_glyphs(ticks_left: Int) -> Str {
+  0         => "ΨΨ"
+  1..=39    => "ii"
+  40..=99   => ",,"
+  100..=249 => " ."
+  else      => "  "
+}
+
+fn expected_glyphs(plain: Model, cell: Cell, route: Set<Cell>) -> Text {
+  if plain.people.last_where(person => person.at == cell) is some(person) {
+    visitor_glyphs(person)
+  } else if cell == plain.mower.at {
+    mower_glyphs(plain.mower.facing.x, plain.mower.facing.y)
+  } else if cell == plain.mower.behind() {
+    "░░"
+  } else if cell == plain.entrance {
+    "IN"
+  } else if route.has(cell) and plain.ticks_left(cell) > 0 {
+    "• "
+  } else {
+    corn_glyphs(plain.ticks_left(cell))
+  }
+}
+
+fn expect_true_map(screen: Screen, plain: Model, watched: Int?) {
+  route = watched.map(place => plain.route(place)) else Set()
+  for y in 1..18 {
+    for x in 1..26 {
+      cell = Cell { x, y }
+      expect screen.glyphs(cell) == expected_glyphs(plain, cell, route)
+    }
+  }
+
+  expect screen.glyphs(plain.entrance) == expected_glyphs(plain, plain.entrance, route)
+  expect screen.text(plain.exit.y + 1, 52, 55) == "OUT"
+
+  // Where people share a cell, the last to come in is drawn.
+  for cell in plain.people.filter_map(person => person.at) {
+    on_top = plain.people.last_where(person => person.at == cell) else panic("someone is there")
+    expect verdict_shown(screen.style(cell.y + 1, 2 * cell.x).background) == on_top.verdict()
+  }
+}
+
+fn Game.expect_true_screen(edit self) {
+  screen = @look()
+  watched = @plain.most_urgent()
+  expect_true_map(screen, @plain, watched)
+}
+
+// Whether someone's color has just changed, or is about to.
+fn is_on_the_edge(plain: Model) -> Bool {
+  plain.people.any(
+    person => person.at is not none
+      and Person { ..person, ticks: person.ticks - 1 }.verdict()
+        != Person { ..person, ticks: person.ticks + 1 }.verdict()
+  )
+}
+
+test "all day, the screen says what's true" {
+  set_time_limit(120s)
+  day = each(Day.all)
+  var game = Game.new(day, Int(day)), rng = random.new(Int(day))
+  while game.player.app.phase is :mowing {
+    if game.plain.now % 23 == 0 or is_on_the_edge(game.plain) { game.expect_true_screen() }
+    if rng.chance(0.1) { game.steer(Heading.all[rng.below(4)]) }
+    game.tick()
+  }
+}
