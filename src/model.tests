@@ -172,10 +172,26 @@ pub fn Person.verdict(self) -> Str {
   if percent < 75.0 { "bored" } else if percent > 125.0 { "stranded" } else { "delighted" }
 }
 
+pub fn Person.stars(self) -> Int {
+  miss = (@ticks - @guest.wish).abs()
+  [4, 8, 20].count(parts => miss * parts <= @guest.wish)
+}
+
+// Returns everyone as they'd be at the end of the day, with no mower.
+pub fn Model.outlook(self) -> List<Person> {
+  var future = copy self
+  while future.people.any(person => not person.has_gone) { future.walk([]) }
+  future.people
+}
+
+// Returns the places of those who are in the maze.
+pub fn Model.inside(self) -> List<Int> {
+  List.filled_by(@people.size, place => place).filter(place => @people[place].at is not none)
+}
+
 // Returns the place of the visitor whose route is shown unasked.
 pub fn Model.most_urgent(self) -> Int? {
-  inside =
-    List.filled_by(@people.size, place => place).filter(place => @people[place].at is not none)
+  inside = @inside()
   hopeful = inside.filter(place => @people[place].verdict() != "stranded")
   candidates = if hopeful.is_empty() { inside } else { hopeful }
   candidates.min_by(place => @people[place].guest.arrival + @people[place].guest.wish)

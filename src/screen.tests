@@ -8,7 +8,8 @@ import ./player { Player }
 import ./week { Day }
 
 // The real game and the model, which are given the same keys and ticks.
-type Game { player: Player, plain: Model }
+// `chosen` is the visitor whom Tab last picked.
+type Game { player: Player, plain: Model, chosen: Int? = none }
 
 fn Game.new(day: Day, seed: Int) -> Game {
   var player = Player.at_briefing(day, seed)
@@ -27,6 +28,17 @@ fn Game.steer(edit self, heading: Heading) {
   @plain.steer(heading)
 }
 
+fn Game.watched(self) -> Int? {
+  if @chosen is some(place) and @plain.inside().has(place) { place } else { @plain.most_urgent() }
+}
+
+fn Game.press_tab(edit self) {
+  @player.press("\t")
+  current = @watched() else return
+  inside = @plain.inside()
+  @chosen = inside[((inside.find(current) else panic("they're inside")) + 1) % inside.size]
+}
+
 type Screen { rows: List<List<(Char, Style)>> }
 
 fn Game.look(edit self) -> Screen {
@@ -41,6 +53,11 @@ fn Game.look(edit self) -> Screen {
 
 fn Screen.text(self, row: Int, from: Int, to: Int) -> Text {
   @rows[row][from..to].map(((char, _)) => "{char}").join("")
+}
+
+// Returns the text with one space between its words.
+fn Screen.words(self, row: Int, from: Int = 0, to: Int = 80) -> Text {
+  @text(row, from, to).words().list().join(" ")
 }
 
 fn Screen.style(self, row: Int, column: Int) -> Style { @rows[row][column].1 }
@@ -118,10 +135,49 @@ fn expect_true_map(screen: Screen, plain: Model, watched: Int?) {
   }
 }
 
+// The list starts at this column, with the mark for whoever is watched.
+const list_column = 56
+
+fn expect_true_list(screen: Screen, plain: Model, watched: Int?) {
+  outlook = plain.outlook()
+  for place, person in plain.people {
+    row = 2 + place * (if plain.people.size <= 6 { 3 } else { 2 })
+    (upper, lower) = (screen.words(row, list_column), screen.words(row + 1, list_column))
+    (who, wish) = ("{person.guest.name} {person.guest.habit.title}", person.guest.wish / 10)
+    if person.has_gone {
+      expect upper == who and lower == "{person.verdict()} {"*".repeat(person.stars())}".trim()
+      expect verdict_shown(screen.style(row + 1, list_column + 1).color) == person.verdict()
+    } else if person.at is none {
+      wait = (person.guest.arrival - plain.now + 9) / 10
+      expect upper == who and lower == "wants {wish}s, in {wait}s"
+    } else {
+      expect upper == "{if watched == place { "►" } else { "" }}{who} {person.ticks / 10}/{wish}s"
+      expect verdict_shown(screen.style(row, list_column + 1).background) == person.verdict()
+      expect_true_bar(screen, row + 1, person)
+
+      end = outlook[place]
+      expect screen.words(row + 1, list_column + 13)
+        == if end.was_fetched { "no way out" } else { "out at {end.ticks / 10}" }
+      expect verdict_shown(screen.style(row + 1, 79).color) == end.verdict()
+    }
+  }
+}
+
+// Each of the bar's 12 cells ends at a twelfth more of the longest visit that would delight.
+fn expect_true_bar(screen: Screen, row: Int, person: Person) {
+  for part in 1..=12 {
+    then = Person { ..person, ticks: 5 * person.guest.wish / 4 * part / 12 }
+    to_come = if then.verdict() == "delighted" { '═' } else { '─' }
+    (glyph, style) = screen.rows[row][list_column + part]
+    expect glyph == if then.ticks <= person.ticks { '■' } else { to_come }
+    expect verdict_shown(style.color) == then.verdict()
+  }
+}
+
 fn Game.expect_true_screen(edit self) {
   screen = @look()
-  watched = @plain.most_urgent()
-  expect_true_map(screen, @plain, watched)
+  expect_true_map(screen, @plain, @watched())
+  expect_true_list(screen, @plain, @watched())
 }
 
 // Whether someone's color has just changed, or is about to.
@@ -133,13 +189,22 @@ fn is_on_the_edge(plain: Model) -> Bool {
   )
 }
 
-test "all day, the screen says what's true" {
+test "all day, the screen says what's true, whether or not the player uses Tab" {
   set_time_limit(120s)
-  day = each(Day.all)
+  (day, uses_tab) = (each(Day.all), each(false, true))
   var game = Game.new(day, Int(day)), rng = random.new(Int(day))
   while game.player.app.phase is :mowing {
     if game.plain.now % 23 == 0 or is_on_the_edge(game.plain) { game.expect_true_screen() }
     if rng.chance(0.1) { game.steer(Heading.all[rng.below(4)]) }
+    if uses_tab and rng.chance(0.01) { game.press_tab() }
     game.tick()
   }
+}
+
+test "the list says when someone will be out, once the mower has cut them a way" {
+  var game = Game.new(:monday, 1)
+  for _ in 0..200 { game.tick() }
+  expect game.look().words(3, list_column) == "■■■■───═════ no way out"
+  for _ in 0..50 { game.tick() }
+  expect game.look().words(3, list_column) == "■■■■■──═════ out at 40"
 }
