@@ -174,8 +174,43 @@ fn expect_true_bar(screen: Screen, row: Int, person: Person) {
   }
 }
 
+// Returns those who have gone, in the order that they left.
+fn signers(plain: Model) -> List<Person> {
+  gone = plain.people.filter(person => person.has_gone)
+  gone.sorted_by(person => person.guest.arrival + person.ticks)
+}
+
+fn delighted_count(plain: Model) -> Int {
+  signers(plain).count(person => person.verdict() == "delighted")
+}
+
+// Returns a line of the book, as far as the guest's remark.
+fn book_line(person: Person) -> Text {
+  times = "{person.ticks / 10}.{person.ticks % 10}s of {person.guest.wish / 10}s"
+  "{person.guest.name} {times} {person.verdict()} {"*".repeat(person.stars())}".trim()
+}
+
+// Returns the lines of the book that are in these rows. They're the ones with a remark in quotes.
+fn Screen.book_lines(self, from_row: Int, to_row: Int) -> List<Text> {
+  var lines = List<Text>()
+  for row in from_row..to_row {
+    text = @words(row, 1, 79)
+    if text.cut('"') is (line, some(_)) { lines.push(line.trim()) }
+  }
+
+  lines
+}
+
+fn expect_true_heading(screen: Screen, plain: Model, day: Day, seed: Int) {
+  stars = signers(plain).sum(person => person.stars())
+  score = "Delighted {delighted_count(plain)}/{day.quota} Stars {stars}"
+  expect screen.words(0) == "MOWING THE LIVING MAZE {day.title} {score} seed {seed}"
+}
+
 fn Game.expect_true_screen(edit self) {
   screen = @look()
+  expect_true_heading(screen, @plain, @player.app.day, @player.app.seed)
+  expect screen.book_lines(20, 23) == signers(@plain).last_items(3).map(person => book_line(person))
   expect_true_map(screen, @plain, @watched())
   expect_true_list(screen, @plain, @watched())
 }
@@ -207,4 +242,18 @@ test "the list says when someone will be out, once the mower has cut them a way"
   expect game.look().words(3, list_column) == "■■■■───═════ no way out"
   for _ in 0..50 { game.tick() }
   expect game.look().words(3, list_column) == "■■■■■──═════ out at 40"
+}
+
+// Left alone on Monday, seed 1 delights one guest and seed 6 delights two, which is the quota.
+test "the exit book has everyone once, in the order that they left, and says who's hired" {
+  (day, seed, outcome) = each(
+    (Day.monday, 1, "1 delighted, and you needed 2. The farmer says to try Monday again."),
+    (:monday, 6, "2 delighted, and you needed 2. You're hired for Tuesday."),
+    (:saturday, 1, "1 delighted, and you needed 5. The farmer says to try Saturday again."),
+  )
+  var game = Game.new(day, seed)
+  while game.player.app.phase is :mowing { game.tick() }
+  expect game.plain.people.all(person => person.has_gone)
+  expect game.look().book_lines(1, 20) == signers(game.plain).map(person => book_line(person))
+  expect game.player.screen().contains(outcome)
 }

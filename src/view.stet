@@ -28,7 +28,7 @@ pub fn show(edit app: App) {
 
 fn farm_screen(app: App) {
   delighted = week.delighted_count(app.farm.maze.book())
-  ui.row(gap: 3, () => {
+  ui.row(gap: 2, () => {
     ui.label(" MOWING THE LIVING MAZE", style: Style { color: :green, bold: true })
     ui.label(app.day.title, style: Style { bold: true })
     ui.label("Delighted {delighted}/{app.day.quota}")

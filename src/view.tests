@@ -130,3 +130,11 @@ test "the last page gives the week's stars" {
   expect screen.contains("That's the week, with {player.app.stars()} stars")
   expect screen.contains("go on") and not screen.contains("…")
 }
+
+test "the longest seed leaves room for the score" {
+  day = each(week.Day.all)
+  var player = Player.at_briefing(day, 4_294_967_295)
+  player.press("\r")
+  heading = player.screen().lines()[0].words().list().join(" ")
+  expect heading.ends_with("{day.title} Delighted 0/{day.quota} Stars 0 seed 4294967295")
+}
