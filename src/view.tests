@@ -17,6 +17,36 @@ test "the arrows, WASD and HJKL all steer" {
   expect player.screen().contains(glyphs)
 }
 
+test "each steering key plans the turn that README.md gives it" {
+  (heading, keys) = each(
+    (Heading.north, ["\x1b[A", "w", "k"]),
+    (:east, ["\x1b[C", "d", "l"]),
+    (:south, ["\x1b[B", "s", "j"]),
+    (:west, ["\x1b[D", "a", "h"]),
+  )
+
+  // The mower starts eastward, so a first turn is needed for east to be a change.
+  var player = Player.new()
+  if heading is :east { player.press("w") }
+  var steered = copy player.app
+  steered.steer(heading)
+  expect steered != player.app
+  player.press(keys[each(0..3)])
+  expect player.app == steered
+}
+
+test "two keys that arrive together are taken in the order that they were typed" {
+  (keys, x, y) = each(("wa", 12, 7), ("aw", 11, 8))
+  var player = Player.new()
+  player.press(keys)
+  for _ in 0..3 {
+    from = player.app.farm.mower.at
+    while player.app.farm.mower.at == from { player.wait(100ms) }
+  }
+
+  expect player.app.farm.mower.at == grid.Spot { x, y }
+}
+
 test "a visitor appears at the entrance, shown by their initial" {
   var player = Player.new()
   player.wait(2900ms)
@@ -61,6 +91,15 @@ test "a pause stops every clock" {
   expect player.app.farm.maze.now == 60
 }
 
+test "in a pause, Tab still picks another visitor, and Enter mows on" {
+  var player = Player.new()
+  for _ in 0..300 { player.app.tick() }
+  player.press(" \t")
+  expect player.screen().contains("►Bram") and player.app.phase == :paused
+  player.press("\r")
+  expect player.app.phase == :mowing
+}
+
 test "q pauses first, and quits from there" {
   var player = Player.new()
   player.press("q")
@@ -86,6 +125,14 @@ test "the game waits while the terminal is too small" {
   _ = player.screen()
   player.wait(1s)
   expect player.app.farm.maze.now == 10 and player.screen().contains("OUT")
+}
+
+test "a terminal that's too small says so, and q quits at once" {
+  var player = Player.new()
+  player.session.resize((79, 24))
+  expect player.screen().contains("needs 80 columns and 24 rows")
+  player.press("q")
+  expect player.session.has_quit()
 }
 
 test "a day with no steering ends at the exit book, and has to be played again" {
