@@ -24,8 +24,20 @@ pub table Turn | quarters: Int {
 
 pub fn Heading.after(self, turn: Turn) -> Heading { Heading.all[(Int(self) + turn.quarters) % 4] }
 
+// How many cells it is to `to` in a straight line along this heading, or 0 if it isn't that way.
+pub spec fn Spot.cells_to(self, to: Spot, heading: Heading) -> Int {
+  match heading {
+    :north => if to.x == @x and to.y < @y { @y - to.y } else { 0 }
+    :east => if to.y == @y and to.x > @x { to.x - @x } else { 0 }
+    :south => if to.x == @x and to.y > @y { to.y - @y } else { 0 }
+    :west => if to.y == @y and to.x < @x { @x - to.x } else { 0 }
+  }
+}
+
 // Returns the neighboring cell, or none at the edge of the farm.
 pub fn Spot.next(self, heading: Heading) -> Spot? {
+  claim every to: Spot { (result == to) == (@cells_to(to, heading) == 1) }
+
   Spot { x: try Column.of(@x + heading.dx), y: try Row.of(@y + heading.dy) }
 }
 

@@ -11,6 +11,49 @@ pub data Way {
   shows_exit: Bool = false,
 }
 
+// The rule for sight: `to` is along this heading, and nothing blocks it or a cell on the way.
+pub spec fn can_see(
+  corn: Field,
+  machinery: [Spot],
+  from: Spot,
+  heading: Heading,
+  to: Spot,
+) -> Bool {
+  from.cells_to(to, heading) > 0 and every spot: Spot {
+    if 0 < from.cells_to(spot, heading) <= from.cells_to(to, heading) {
+      corn.is_open(spot) and not machinery.has(spot) and spot != corn.gates.entrance
+    }
+  }
+}
+
+// Whether this way tells the truth about all that can be seen along `heading`.
+spec fn Way.describes(
+  self,
+  corn: Field,
+  people: [Spot],
+  machinery: [Spot],
+  from: Spot,
+  heading: Heading,
+) -> Bool {
+  ends_on_the_farm = any last: Spot { from.cells_to(last, heading) == @length }
+  has_right_length = ends_on_the_farm and every spot: Spot {
+    can_see(corn, machinery, from, heading, spot) == (0 < from.cells_to(spot, heading) <= @length)
+  }
+
+  seen = people.filter(person => can_see(corn, machinery, from, heading, person))
+  has_nearest_person = match @nearest_person {
+    none => seen.is_empty()
+    some(distance) => seen.any(person => from.cells_to(person, heading) == distance)
+      and seen.all(person => from.cells_to(person, heading) >= distance)
+  }
+
+  has_right_length
+    and has_nearest_person
+    and @shows_exit == can_see(corn, machinery, from, heading, corn.gates.exit)
+    and from.next(heading) is some(first)
+    and @clearance == corn.clearance(first)
+}
+
 // Returns the ways that are open from `from`. `machinery` is the cells that the mower blocks.
 pub fn look_around(
   corn: Field,
@@ -23,20 +66,44 @@ pub fn look_around(
     from.next(facing.after(way.turn)) is some(to) and corn.is_open(to) and not machinery.has(to)
   }
 
-  var ways = List<Way>()
-  for turn in Turn.all {
-    line = line_of_sight(corn, from, facing.after(turn), machinery)
-    first = line.first() else continue
-    ways.push(Way {
-      turn,
-      length: line.size,
-      clearance: corn.clearance(first),
-      nearest_person: line.find_where(spot => people.has(spot)).map(index => index + 1),
-      shows_exit: line.has(corn.gates.exit),
-    })
+  // No way is made up, and none is missed.
+  claim every way in result {
+    way.describes(corn, people, machinery, from, facing.after(way.turn))
   }
 
-  ways
+  claim every turn: Turn, spot: Spot {
+    if can_see(corn, machinery, from, facing.after(turn), spot) {
+      result.any(way => way.turn == turn)
+    }
+  }
+
+  Turn.all.filter_map(turn => look(corn, from, facing, turn, people, machinery))
+}
+
+// Returns the way that this turn would take, or none if it's blocked.
+fn look(
+  corn: Field,
+  from: Spot,
+  facing: Heading,
+  turn: Turn,
+  people: [Spot],
+  machinery: [Spot],
+) -> Way? {
+  claim if result is some(way) {
+    way.turn == turn and way.describes(corn, people, machinery, from, facing.after(turn))
+  } else {
+    every spot: Spot { not can_see(corn, machinery, from, facing.after(turn), spot) }
+  }
+
+  line = line_of_sight(corn, from, facing.after(turn), machinery)
+  first = try line.first()
+  Way {
+    turn,
+    length: line.size,
+    clearance: corn.clearance(first),
+    nearest_person: line.find_where(spot => people.has(spot)).map(index => index + 1),
+    shows_exit: line.has(corn.gates.exit),
+  }
 }
 
 // The entrance is a turnstile, so it's no more a way out than the fence is.
@@ -44,8 +111,29 @@ fn line_of_sight(corn: Field, from: Spot, heading: Heading, machinery: [Spot]) -
   claim every spot in result { corn.is_open(spot) and not machinery.has(spot) }
   claim if result.size > 0 { from.next(heading) == result[0] }
 
+  // It has just the cells that can be seen, with the nearest first.
+  claim every spot: Spot {
+    result.has(spot) == can_see(corn, machinery, from, heading, spot)
+  }
+
+  claim every index, spot in result { from.cells_to(spot, heading) == index + 1 }
+  claim never panics
+  claim terminates
+
   var line = List<Spot>(), at = from
   while at.next(heading) is some(to) {
+    invariant if line.is_empty() { at == from } else { from.cells_to(at, heading) == line.size }
+    invariant every index, spot in line { from.cells_to(spot, heading) == index + 1 }
+    invariant every spot: Spot {
+      line.has(spot) == (0 < from.cells_to(spot, heading) <= line.size)
+    }
+
+    invariant every spot in line {
+      corn.is_open(spot) and not machinery.has(spot) and spot != corn.gates.entrance
+    }
+
+    decreases grid.columns - line.size
+
     if not corn.is_open(to) or machinery.has(to) or to == corn.gates.entrance { break }
     line.push(to)
     at = to
