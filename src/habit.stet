@@ -13,6 +13,25 @@ pub table Habit | title: Str   | description: Str                 | instinct: [T
   explorer      | "explorer"   | "takes the most overgrown lane"  | [:left, :right, :ahead, :back]
 }
 
+// Whether this habit, as the briefing describes it, would rather take `other` than `taken`.
+spec fn Habit.would_rather(self, other: Way, taken: Way) -> Bool {
+  (is_other_empty, is_taken_empty) = (other.nearest_person is none, taken.nearest_person is none)
+  if self is :loner and is_other_empty != is_taken_empty { return is_other_empty }
+  if other.turn is :back { return false }
+  if taken.turn is :back { return true }
+
+  match self {
+    :left_wall => (other.turn, taken.turn) is (:left, :ahead | :right) | (:ahead, :right)
+    :right_wall => (other.turn, taken.turn) is (:right, :ahead | :left) | (:ahead, :left)
+    // No line of sight is as long as the farm is wide.
+    :chaser =>
+      other.nearest_person is some(distance) and distance < (taken.nearest_person else grid.columns)
+    :strider => other.length > taken.length
+    :loner => false
+    :explorer => other.clearance < taken.clearance
+  }
+}
+
 // Returns the turn to take, or none if the visitor is shut in.
 pub fn Habit.choose(self, ways: [Way]) -> Turn? {
   claim (result is none) == ways.is_empty()
@@ -23,6 +42,13 @@ pub fn Habit.choose(self, ways: [Way]) -> Turn? {
   // Whatever their habit, nobody walks past an exit that they can see.
   claim if ways.any(way => way.shows_exit) {
     any way in ways { way.shows_exit and result == way.turn }
+  }
+
+  // Otherwise they take a way that their habit likes best.
+  claim if result is some(turn) and not ways.any(way => way.shows_exit) {
+    any taken in ways {
+      taken.turn == turn and not ways.any(other => @would_rather(other, taken))
+    }
   }
 
   if ways.first_where(way => way.shows_exit) is some(way_out) { return way_out.turn }
