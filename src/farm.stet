@@ -33,6 +33,19 @@ pub fn Farm.tick(edit self) {
     }
   }
 
+  // The visitors have one tick, and look at the farm as it stood before it.
+  claim @maze.now == old @maze.now + 1 and @maze.visits.size == (old @maze.visits).size
+  claim every place, visit in @maze.visits {
+    (old @maze.visits)[place].leads_to(visit, @maze.now, old @maze.corn)
+  }
+
+  claim every place, visit in @maze.visits {
+    (old @maze.visits)[place].walks_to(visit, @maze.now, old @maze.corn, (old @maze).people(), [
+      old @mower.at,
+      old @mower.behind,
+    ])
+  }
+
   // The mower moves, or is a tick closer to moving.
   claim @mower.at != old @mower.at or @mower.ticks_to_move == old @mower.ticks_to_move - 1
 

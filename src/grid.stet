@@ -22,7 +22,17 @@ pub table Turn | quarters: Int {
   left         | 3
 }
 
-pub fn Heading.after(self, turn: Turn) -> Heading { Heading.all[(Int(self) + turn.quarters) % 4] }
+pub fn Heading.after(self, turn: Turn) -> Heading {
+  // On the screen, y runs downward.
+  claim (result.dx, result.dy) == match turn {
+    :ahead => (@dx, @dy)
+    :right => (-@dy, @dx)
+    :back => (-@dx, -@dy)
+    :left => (@dy, -@dx)
+  }
+
+  Heading.all[(Int(self) + turn.quarters) % 4]
+}
 
 // How many cells it is to `to` in a straight line along this heading, or 0 if it isn't that way.
 pub spec fn Spot.cells_to(self, to: Spot, heading: Heading) -> Int {

@@ -23,7 +23,6 @@ spec fn Habit.would_rather(self, other: Way, taken: Way) -> Bool {
   match self {
     :left_wall => (other.turn, taken.turn) is (:left, :ahead | :right) | (:ahead, :right)
     :right_wall => (other.turn, taken.turn) is (:right, :ahead | :left) | (:ahead, :left)
-    // No line of sight is as long as the farm is wide.
     :chaser =>
       other.nearest_person is some(distance) and distance < (taken.nearest_person else grid.columns)
     :strider => other.length > taken.length
@@ -34,6 +33,7 @@ spec fn Habit.would_rather(self, other: Way, taken: Way) -> Bool {
 
 // Returns the turn to take, or none if the visitor is shut in.
 pub fn Habit.choose(self, ways: [Way]) -> Turn? {
+  claim never panics
   claim (result is none) == ways.is_empty()
   claim if result is some(turn) {
     any way in ways { way.turn == turn }

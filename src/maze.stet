@@ -23,7 +23,14 @@ pub fn Maze.new(take corn: Field, guests: [Guest]) -> Maze {
 }
 
 // Returns the cells that people are standing on.
-pub fn Maze.people(self) -> List<Spot> { spots_of(@visits) }
+pub fn Maze.people(self) -> List<Spot> {
+  claim every spot: Spot {
+    result.has(spot)
+      == any visit in @visits { visit.stage is :inside(walker) and walker.at == spot }
+  }
+
+  spots_of(@visits)
+}
 
 fn spots_of(visits: [Visit]) -> List<Spot> {
   claim every spot: Spot {
@@ -64,6 +71,11 @@ pub fn Maze.mow(edit self, spot: Spot) { @corn.clear(spot, mown_ticks) }
 pub fn Maze.tick(edit self, machinery: [Spot]) {
   claim @now == old @now + 1 and @visits.size == (old @visits).size
   claim every place, visit in @visits { (old @visits)[place].leads_to(visit, @now, old @corn) }
+
+  // Everyone is shown the corn and the people as they really stood.
+  claim every place, visit in @visits {
+    (old @visits)[place].walks_to(visit, @now, old @corn, (old self).people(), machinery)
+  }
 
   // Nobody steps into the mower's way.
   claim every spot in machinery {

@@ -2,12 +2,15 @@
 import ./field { Clearance, Field }
 import ./grid { Heading, Spot, Turn }
 
-// An open way, as it looks from where the visitor stands. Distances are in cells.
+// A number of cells along a line of sight, which can't be as long as the farm is wide.
+pub type Distance = Int where 1 <= it < grid.columns
+
+// An open way, as it looks from where the visitor stands.
 pub data Way {
   turn: Turn,
-  length: Int,
+  length: Distance,
   clearance: Clearance,  // of its first cell
-  nearest_person: Int? = none,
+  nearest_person: Distance? = none,
   shows_exit: Bool = false,
 }
 

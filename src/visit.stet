@@ -1,7 +1,7 @@
 // One guest's way through the maze, from before they arrive until they're in the exit book.
 import ./book { Entry, Guest }
 import ./field { Field }
-import ./grid { Heading, Spot }
+import ./grid { Heading, Spot, Turn }
 import ./habit { Habit }
 import ./sight
 
@@ -51,12 +51,38 @@ pub spec fn Visit.leads_to(self, later: Visit, now: Int, corn: Field) -> Bool {
   }
 }
 
+// The rule for walking. On every fourth tick of a visit, the visitor goes one cell the way that
+// their habit chooses from what they see. They're out if that's the exit.
+pub spec fn Visit.walks_to(
+  self,
+  later: Visit,
+  now: Int,
+  corn: Field,
+  people: [Spot],
+  machinery: [Spot],
+) -> Bool {
+  :inside(walker) = @stage else return true
+  choice = @guest.habit.choose(sight.look_around(corn, walker.at, walker.facing, people, machinery))
+  moved = if (now - @guest.arrival) % 4 == 0 { walker.after(choice) } else { walker }
+  match later.stage {
+    :expected => false
+    :inside(later_walker) => later_walker == moved and moved.at != corn.gates.exit
+    :gone(_, was_fetched) => was_fetched == (moved.at != corn.gates.exit)
+  }
+}
+
+spec fn Walker.after(self, choice: Turn?) -> Walker {
+  turn = choice else return self
+  Walker { at: @at.next(@facing.after(turn)) else @at, facing: @facing.after(turn) }
+}
+
 spec fn are_neighbors(a: Spot, b: Spot) -> Bool { (a.x - b.x).abs() + (a.y - b.y).abs() == 1 }
 
 // Returns this visit as it is at the tick `now`, which is one later than it was.
 pub fn Visit.at_tick(self, now: Size, corn: Field, people: [Spot], machinery: [Spot]) -> Visit {
   proved require @is_on_schedule(now - 1)
   claim result.is_on_schedule(now) and @leads_to(result, now, corn)
+  claim @walks_to(result, now, corn, people, machinery)
   claim if result.spot() is some(spot) {
     @spot() == spot or spot == corn.gates.entrance or not machinery.has(spot)
   }
@@ -88,6 +114,7 @@ pub fn Visit.at_tick(self, now: Size, corn: Field, people: [Spot], machinery: [S
 fn Walker.step(self, habit: Habit, corn: Field, people: [Spot], machinery: [Spot]) -> Walker {
   claim result == self
     or (are_neighbors(@at, result.at) and corn.is_open(result.at) and not machinery.has(result.at))
+  claim result == @after(habit.choose(sight.look_around(corn, @at, @facing, people, machinery)))
 
   turn = habit.choose(sight.look_around(corn, @at, @facing, people, machinery)) else return self
   facing = @facing.after(turn)
