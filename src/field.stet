@@ -10,7 +10,8 @@ pub const trodden_ticks = 15 * ticks.per_second
 pub type Clearance = Int where 0 <= it <= mown_ticks
 
 // The two gaps in the fence. They never grow over.
-pub data Gates { entrance: Spot, exit: Spot } where entrance.is_fence() and exit.is_fence()
+pub data Gates { entrance: Spot, exit: Spot }
+  where entrance.is_fence() and exit.is_fence() and entrance != exit
 
 pub type Field { pub readonly gates: Gates, cells: [[Clearance; columns]; rows] }
 

@@ -15,6 +15,11 @@ pub type Maze {
     if visit.stage is :inside(walker) { @corn.is_open(walker.at) }
   }
 
+  // Whoever reaches the exit is out at once.
+  claim every visit in @visits {
+    if visit.stage is :inside(walker) { walker.at != @corn.gates.exit }
+  }
+
   // Everyone comes in, and nobody stays for ever.
   claim every visit in @visits { visit.is_on_schedule(@now) }
 

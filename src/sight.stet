@@ -1,4 +1,6 @@
 // What a visitor can see: a straight line each way, as far as the corn, the fence or the mower.
+part proofs/out_of_sight
+
 import ./field { Clearance, Field }
 import ./grid { Heading, Spot, Turn }
 
