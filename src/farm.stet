@@ -23,7 +23,13 @@ pub fn Farm.new(seed: Int, day: Day) -> Farm {
   Farm { maze, mower }
 }
 
-pub fn Farm.steer(edit self, heading: Heading) { @mower.steer(heading) }
+pub fn Farm.steer(edit self, heading: Heading) {
+  // A key neither passes time nor holds the mower back.
+  claim identical(@maze, old @maze)
+  claim @mower.at == old @mower.at and @mower.ticks_to_move == old @mower.ticks_to_move
+
+  @mower.steer(heading)
+}
 
 pub fn Farm.tick(edit self) {
   // A cell is a tick closer to closing unless the mower or a visitor is on it.
@@ -32,6 +38,8 @@ pub fn Farm.tick(edit self) {
       @maze.corn.clearance(spot) == max((old @maze.corn).clearance(spot) - 1, 0)
     }
   }
+
+  claim @maze.corn.gates == old @maze.corn.gates
 
   // The visitors have one tick, and look at the farm as it stood before it.
   claim @maze.now == old @maze.now + 1 and @maze.visits.size == (old @maze.visits).size

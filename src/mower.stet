@@ -19,6 +19,9 @@ pub type Mower {
   planned: List<Heading> = [],
 }
   claim @at.is_lane() and @behind.is_lane() and @behind.next(@heading) == @at
+
+  // It stays inside the fence, and off the corn between the lanes.
+  claim 1 <= @at.x <= 25 and 1 <= @at.y <= 17 and not (@at.x % 2 == 0 and @at.y % 2 == 0)
   claim 1 <= @ticks_to_move <= 3  // This is the rule's number, so that it can judge the paces.
 
 // Returns a mower in the middle of the field, heading east.

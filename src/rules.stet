@@ -1,8 +1,54 @@
 // Proofs of the rules in NOTES.md that compare two farms or span many ticks. Nothing calls these.
 // Each is about the real Farm.tick, from any state that a farm can be in.
 import ./farm { Farm }
+import ./grid { Heading, Spot }
 import ./sight { Scene }
 import ./visit { Visit, Walker }
+
+// Rule 2. A cell that nobody is on for 600 ticks is corn at the end of them, whatever is pressed.
+// `keys` has the keys that come before each tick.
+pub fn closes_within_a_minute(take farm: Farm, spot: Spot, keys: [List<Heading>; 600]) -> Bool {
+  claim result
+
+  gates = farm.maze.corn.gates
+  if spot == gates.entrance or spot == gates.exit { return true }
+  for tick in 0..600 {
+    invariant farm.maze.corn.gates == gates and farm.maze.corn.clearance(spot) <= 600 - tick
+
+    play(edit farm, keys[tick])
+    if farm.mower.at == spot or farm.maze.people().has(spot) { return true }
+  }
+
+  not farm.maze.corn.is_open(spot)
+}
+
+// Rule 3. Within three ticks the mower is on a neighboring cell, whatever is pressed.
+pub fn mower_moves_on(take farm: Farm, keys: [List<Heading>; 3]) -> Bool {
+  claim result
+
+  from = farm.mower.at
+  for tick in 0..3 {
+    invariant farm.mower.at == from and farm.mower.ticks_to_move <= 3 - tick
+
+    play(edit farm, keys[tick])
+    to = farm.mower.at
+    if to != from { return (to.x - from.x).abs() + (to.y - from.y).abs() == 1 }
+  }
+
+  false
+}
+
+fn play(edit farm: Farm, keys: [Heading]) {
+  for key in keys {
+    invariant identical(farm.maze, old farm.maze)
+    invariant farm.mower.at == old farm.mower.at
+      and farm.mower.ticks_to_move == old farm.mower.ticks_to_move
+
+    farm.steer(key)
+  }
+
+  farm.tick()
+}
 
 // Rule 4. Two visitors with the same habit and the same view make the same move, whoever they are,
 // whatever the time, and whatever else is on their farms.
