@@ -17,6 +17,9 @@ pub type App {
   chosen: Int? = none,
   earlier_stars: Int = 0,
 }
+  // The day closes just when all of its guests are in the book.
+  claim @farm.maze.visits.size == @day.guests
+  claim (@phase is :closed) == @farm.maze.is_over()
 
 pub fn App.new(seed: Int, day: Day) -> App { App { seed, day, farm: Farm.new(seed, day) } }
 
@@ -32,6 +35,13 @@ pub fn App.steer(edit self, heading: Heading) {
 }
 
 pub fn App.tick(edit self) {
+  // No time passes in a pause or on a page.
+  claim if old @phase is :mowing {
+    @farm.maze.now == old @farm.maze.now + 1
+  } else {
+    identical(self, old self)
+  }
+
   if @phase is not :mowing { return }
   @farm.tick()
   @forecasts = forecast.look_ahead(@farm.maze)

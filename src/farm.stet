@@ -15,6 +15,8 @@ pub type Farm { pub readonly maze: Maze, pub readonly mower: Mower }
 
 // The same seed and day always give the same maze and guests.
 pub fn Farm.new(seed: Int, day: Day) -> Farm {
+  claim result.maze.now == 0 and result.maze.visits.size == day.guests
+
   var rng = random.stream(seed, Int(day))
   corn = layout.cut_maze(edit rng)
   var maze = Maze.new(corn, day.guest_list(edit rng))

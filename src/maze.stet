@@ -24,6 +24,11 @@ pub type Maze {
   claim every visit in @visits { visit.is_on_schedule(@now) }
 
 pub fn Maze.new(take corn: Field, guests: [Guest]) -> Maze {
+  claim result.now == 0 and result.visits.size == guests.size
+  claim every place, visit in result.visits {
+    visit.guest == guests[place] and visit.stage is :expected
+  }
+
   Maze { corn, visits: guests.map(guest => Visit { guest }) }
 }
 
@@ -65,10 +70,21 @@ pub fn Maze.book(self) -> List<Entry> {
     }
   }
 
+  // No line is repeated, even for two guests who are just alike.
+  claim every line: Entry {
+    result.count(entry => entry == line) == @visits.count(
+      visit => visit.guest == line.guest and visit.stage == :gone(line.ticks, line.was_fetched)
+    )
+  }
+
   @visits.filter_map(visit => visit.entry()).sorted_by(entry => entry.departure())
 }
 
-pub fn Maze.is_over(self) -> Bool { @visits.all(visit => visit.stage is :gone(_, _)) }
+pub fn Maze.is_over(self) -> Bool {
+  claim result == (@book().size == @visits.size)
+
+  @visits.all(visit => visit.stage is :gone(_, _))
+}
 
 pub fn Maze.mow(edit self, spot: Spot) { @corn.clear(spot, mown_ticks) }
 
