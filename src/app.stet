@@ -13,7 +13,7 @@ pub type App {
   pub readonly day: Day,
   pub readonly phase: Phase = :briefing,
   pub readonly farm: Farm,
-  pub readonly forecasts: Map<Int, Forecast> = Map(),
+  pub readonly forecasts: Map<Int, Forecast>,
   chosen: Int? = none,
   earlier_stars: Int = 0,
 }
@@ -21,7 +21,13 @@ pub type App {
   claim @farm.maze.visits.size == @day.guests
   claim (@phase is :closed) == @farm.maze.is_over()
 
-pub fn App.new(seed: Int, day: Day) -> App { App { seed, day, farm: Farm.new(seed, day) } }
+  // The forecasts are never out of date.
+  claim identical(@forecasts, forecast.look_ahead(@farm.maze))
+
+pub fn App.new(seed: Int, day: Day) -> App {
+  farm = Farm.new(seed, day)
+  App { seed, day, forecasts: forecast.look_ahead(farm.maze), farm }
+}
 
 pub fn App.is_won(self) -> Bool { @day.is_won(@farm.maze.book()) }
 
@@ -80,6 +86,17 @@ pub fn App.restart_day(edit self) {
 // Returns the visitor whose route is shown. Unless the player chose one who's still inside, it's
 // whoever is due out first and can still be delighted.
 pub fn App.watched(self) -> Int? {
+  claim if result is some(place) { @is_inside(place) } else { @farm.maze.people().is_empty() }
+  claim if @chosen is some(place) and @is_inside(place) {
+    result == place
+  } else {
+    every place in 0..@farm.maze.visits.size {
+      if @has_hope(place) {
+        result is some(shown) and @has_hope(shown) and @due(shown) <= @due(place)
+      }
+    }
+  }
+
   maze = @farm.maze
   inside = maze.inside()
   if @chosen is some(index) and inside.has(index) { return index }
@@ -87,6 +104,22 @@ pub fn App.watched(self) -> Int? {
     guest = maze.visits[index].guest
     (maze.now > guest.arrival + guest.longest(), guest.arrival + guest.wish)
   })
+}
+
+spec fn App.is_inside(self, place: Int) -> Bool {
+  @farm.maze.visits.get(place) is some(visit) and visit.stage is :inside(_)
+}
+
+// Whether this visitor is inside, and hasn't been for more than five quarters of their wish.
+spec fn App.has_hope(self, place: Int) -> Bool {
+  @farm.maze.visits.get(place) is some(visit)
+    and visit.stage is :inside(_)
+    and 4 * (@farm.maze.now - visit.guest.arrival) <= 5 * visit.guest.wish
+}
+
+spec fn App.due(self, place: Int) -> Int {
+  visit = @farm.maze.visits.get(place) else return 0
+  visit.guest.arrival + visit.guest.wish
 }
 
 pub fn App.watched_route(self) -> Set<Spot> {

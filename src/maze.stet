@@ -52,6 +52,10 @@ fn spots_of(visits: [Visit]) -> List<Spot> {
 
 // Returns the places in `visits` of those who are in the maze now.
 pub fn Maze.inside(self) -> List<Int> {
+  claim every place: Int {
+    result.has(place) == (@visits.get(place)?.stage is some(:inside(_)))
+  }
+
   var places = List<Int>()
   for place, visit in @visits {
     if visit.stage is :inside(_) { places.push(place) }
