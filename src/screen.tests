@@ -41,8 +41,10 @@ fn Game.press_tab(edit self) {
 
 type Screen { rows: List<List<(Char, Style)>> }
 
-fn Game.look(edit self) -> Screen {
-  rows = @player.frame().runs().map(runs => {
+fn Game.look(edit self) -> Screen { read_back(@player.frame()) }
+
+fn read_back(frame: tui.Frame) -> Screen {
+  rows = frame.runs().map(runs => {
     var row = runs.flat_map(run => run.text.char_list().map(char => (char, run.style)))
     row.grow_to(80, (' ', Style {}))
     row
@@ -75,6 +77,21 @@ fn verdict_shown(color: Color) -> Str? {
   }
 }
 
+// Expects each verdict that's written in these rows to be in its own color. Returns how many there
+// are.
+fn expect_colored_verdicts(screen: Screen, from_row: Int, to_row: Int) -> Int {
+  var found = 0
+  for row in from_row..to_row {
+    for word in ["bored", "delighted", "stranded"] {
+      (before, some(_)) = screen.text(row, 0, 80).cut_text(word) else continue
+      expect verdict_shown(screen.style(row, before.char_count()).color) == word
+      found += 1
+    }
+  }
+
+  found
+}
+
 fn visitor_glyphs(person: Person) -> Text {
   initial = person.guest.name[..1]
   match (person.facing.x, person.facing.y) {
@@ -100,6 +117,15 @@ table corn_glyphs(ticks_left: Int) -> Str {
   else      => "  "
 }
 
+// The ground goes from straw to dark green.
+table ground_color(ticks_left: Int) -> Color {
+  0         => :numbered(22)
+  1..=39    => :numbered(70)
+  40..=99   => :numbered(107)
+  100..=249 => :numbered(144)
+  else      => :numbered(180)
+}
+
 fn expected_glyphs(plain: Model, cell: Cell, route: Set<Cell>) -> Text {
   if plain.people.last_where(person => person.at == cell) is some(person) {
     visitor_glyphs(person)
@@ -118,10 +144,14 @@ fn expected_glyphs(plain: Model, cell: Cell, route: Set<Cell>) -> Text {
 
 fn expect_true_map(screen: Screen, plain: Model, watched: Int?) {
   route = watched.map(place => plain.route(place)) else Set()
+  covered = plain.people.filter_map(person => person.at) + [plain.mower.at, plain.mower.behind()]
   for y in 1..18 {
     for x in 1..26 {
       cell = Cell { x, y }
       expect screen.glyphs(cell) == expected_glyphs(plain, cell, route)
+      if not covered.has(cell) {
+        expect screen.style(y + 1, 2 * x).background == ground_color(plain.ticks_left(cell))
+      }
     }
   }
 
@@ -211,6 +241,7 @@ fn Game.expect_true_screen(edit self) {
   screen = @look()
   expect_true_heading(screen, @plain, @player.app.day, @player.app.seed)
   expect screen.book_lines(20, 23) == signers(@plain).last_items(3).map(person => book_line(person))
+  expect expect_colored_verdicts(screen, 20, 23) == min(signers(@plain).size, 3)
   expect_true_map(screen, @plain, @watched())
   expect_true_list(screen, @plain, @watched())
 }
@@ -256,4 +287,39 @@ test "the exit book has everyone once, in the order that they left, and says who
   expect game.plain.people.all(person => person.has_gone)
   expect game.look().book_lines(1, 20) == signers(game.plain).map(person => book_line(person))
   expect game.player.screen().contains(outcome)
+}
+
+test "the stars of a day that was won are still shown on the next" {
+  var game = Game.new(:monday, 6)
+  while game.player.app.phase is :mowing { game.tick() }
+  stars = game.plain.people.sum(person => person.stars())
+  _ = game.look()
+  game.player.press("\r")
+  game.player.press("\r")
+  expect stars > 0 and game.look().words(0).ends_with("Tuesday Delighted 0/2 Stars {stars} seed 6")
+}
+
+test "each briefing gives the quota, the colors, and the habit of everyone who's coming" {
+  day = each(Day.all)
+  var player = Player.at_briefing(day)
+  screen = read_back(player.frame())
+  lines = List.filled_by(24, row => screen.words(row, 1, 79))
+  guests = player.app.farm.maze.visits.map(visit => visit.guest)
+  expect lines.has("Delight {day.quota} of today's {guests.size} guests.")
+
+  legend = lines.find_where(line => line.contains("Their color")) else panic("there's no legend")
+  expect expect_colored_verdicts(screen, legend, legend + 2) == 3
+
+  for guest in guests {
+    line = match guest.habit {
+      :left_wall => "left wall keeps a hand on the left wall"
+      :right_wall => "right wall keeps a hand on the right wall"
+      :chaser => "chaser runs after anyone in sight"
+      :strider => "strider takes the longest lane"
+      :loner => "loner turns away from other people"
+      :explorer => "explorer takes the most overgrown lane"
+    }
+
+    expect lines.has(if guest.habit == day.newcomer { "NEW {line}" } else { line })
+  }
 }
