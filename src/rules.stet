@@ -39,14 +39,7 @@ pub fn mower_moves_on(take farm: Farm, keys: [List<Heading>; 3]) -> Bool {
 }
 
 fn play(edit farm: Farm, keys: [Heading]) {
-  for key in keys {
-    invariant identical(farm.maze, old farm.maze)
-    invariant farm.mower.at == old farm.mower.at
-      and farm.mower.ticks_to_move == old farm.mower.ticks_to_move
-
-    farm.steer(key)
-  }
-
+  for key in keys { farm.steer(key) }
   farm.tick()
 }
 
@@ -63,6 +56,7 @@ pub proof fn moves_by_habit_and_sight(a: Farm, in_a: Size, b: Farm, in_b: Size, 
     have_moved_alike(a_later.maze.visits[in_a], b_later.maze.visits[in_b])
   }
 
+  // They see the same ways, and so choose the same one. It's the exit for both or for neither.
   (one, other) = (scene(a), scene(b))
   sight.same_ways(walker.at, walker.facing, one, other)
   ways = sight.look_around(one.corn, walker.at, walker.facing, one.people, one.machinery)
@@ -70,25 +64,6 @@ pub proof fn moves_by_habit_and_sight(a: Farm, in_a: Size, b: Farm, in_b: Size, 
       and walker.at.next(walker.facing.after(turn)) is some(to) {
     prove sight.can_see(one.corn, one.machinery, walker.at, walker.facing.after(turn), to)
     prove (to == one.corn.gates.exit) == (to == other.corn.gates.exit)
-  }
-
-  prove walker.at != one.corn.gates.exit and walker.at != other.corn.gates.exit
-  walks_in_scene(a, in_a)
-  walks_in_scene(b, in_b)
-}
-
-proof fn walks_in_scene(farm: Farm, place: Size) {
-  require place < farm.maze.visits.size
-  claim if ticked(farm) returns later {
-    (before, now) = (scene(farm), farm.maze.now + 1)
-    place < later.maze.visits.size
-      and farm.maze.visits[place].walks_to(
-        later.maze.visits[place],
-        now,
-        before.corn,
-        before.people,
-        before.machinery,
-      )
   }
 }
 

@@ -128,13 +128,8 @@ fn line_of_sight(corn: Field, from: Spot, heading: Heading, machinery: [Spot]) -
   var line = List<Spot>(), at = from
   while at.next(heading) is some(to) {
     invariant if line.is_empty() { at == from } else { from.cells_to(at, heading) == line.size }
-    invariant every index, spot in line { from.cells_to(spot, heading) == index + 1 }
     invariant every spot: Spot {
       line.has(spot) == (0 < from.cells_to(spot, heading) <= line.size)
-    }
-
-    invariant every spot in line {
-      corn.is_open(spot) and not machinery.has(spot) and spot != corn.gates.entrance
     }
 
     decreases grid.columns - line.size

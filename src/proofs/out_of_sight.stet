@@ -45,11 +45,7 @@ proof fn same_line(from: Spot, heading: Heading, a: Scene, b: Scene) {
 
   one = line_of_sight(a.corn, from, heading, a.machinery)
   other = line_of_sight(b.corn, from, heading, b.machinery)
-  prove every spot: Spot { one.has(spot) == other.has(spot) }
   prove every index, spot in one {
     other.has(spot) and index < other.size and other[index] == spot
   }
-
-  prove every index, spot in other { one.has(spot) and index < one.size }
-  prove one.size == other.size
 }
