@@ -16,12 +16,16 @@
 ## Other rules
 - Lanes run along every second row and column. The corn between them can't be cut, and the mower can't leave by a gate.
 - The mower takes 2 ticks to cross an open cell, and 3 to cut standing corn. A visitor takes 4.
-- The mower remembers two turns. One that's blocked at its crossing is forgotten.
+- The mower remembers two turns, and a third replaces the second. One that's blocked at its crossing is forgotten.
 - At the fence or a person, the mower turns right, or else left, or else back. Between crossings, it can only turn back.
 - Visitors see in four straight lines, as far as the corn, the fence or the mower. They can pass each other and share a cell.
 - Only a loner turns back before a dead end, though anyone does for an exit in sight.
+- Between ways that they like equally, a chaser tries ahead, left and right, a strider or a loner ahead, right and left, and an explorer left, right and ahead.
+- Nobody sees a guest who's still in the entrance, or one who's on their own cell.
 - Nobody leaves by the entrance. If it has grown over, a guest waits in the gate, and their time runs.
 - The farmer fetches a guest 10 seconds after their last chance of delight. That's the time that the book records.
 - A visit within a twentieth of the wish earns three stars, and one within an eighth earns two.
 - A day that's lost or restarted is played again with the same maze and guests, and its stars are dropped. After Saturday, a new week begins with the next seed.
-- No time passes in a pause, on a page, or while the terminal is too small.
+- The route on the map is the next 12 seconds of one visitor's walk. Until Tab picks someone, and after they've left, it's that of whoever is due out first and isn't yet stranded. If all are stranded, it's the one who was due first.
+- Where visitors share a cell, the map shows the one who came in last.
+- No time passes in a pause, on a page, or while the terminal is too small. In that last case, `q` quits at once.

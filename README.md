@@ -26,16 +26,25 @@ It needs 80 columns by 24 rows, and looks best in 256 colors. It saves nothing.
 Let the corn pen in someone who's early. People won't pass the mower, so you can also guard a lane with it.
 
 ## What's proved
-- Corn never closes on a visitor or on the mower.
-- A cell that nobody is on gets a tick closer to closing on every tick, and never has more than 600 to go. A tick is a tenth of a second.
-- The mower moves on by one cell at least every third tick, and is never on the same cell as a visitor.
-- A visitor only steps to a neighboring cell that's open.
-- Every guest comes in at their time, and is out at most 100 ticks after five quarters of their wish. Nobody is fetched sooner. The book has one line for each who's out, with the exact ticks from entry to exit. It says bored just when that's under three quarters of their wish, and stranded just when it's over five quarters.
+These hold for any maze, guests and keys. They count in ticks, and stop short of the screen and the real clock.
+
+- Corn never closes on a visitor or on the mower. A cell that nobody is on for 600 ticks is corn at the end of them, unless it's a gate.
+- Within any three ticks, the mower moves to a neighboring cell. It stays on the lanes, and is never on the same cell as a visitor.
+- A visitor sees just what's in four straight, open lines. On every fourth tick of their visit, they take one step: toward the exit if they see it, or else along a way that their habit likes best. They only stand still if they're shut in, and never step into corn.
+- Two visitors with the same habit, place, facing and view take the same step, whatever else is on their farms.
+- Every guest on the day's list comes in at their time, and is out at most 100 ticks after five quarters of their wish. Nobody is fetched sooner.
+- The book has exactly one line for each guest who's out, with the exact ticks from entry to exit. It says bored just when that's under three quarters of their wish, and stranded just when it's over five quarters. A visit earns three stars just when it's within a twentieth of the wish, two within an eighth, and one within a quarter.
+- A day closes just when all of its guests are in the book. Leaving the book leads to the next day just when the quota was delighted.
+- The visitor who's watched is the one that the player picked, while they're inside. Otherwise, if anyone inside isn't yet stranded, it's the first of those who's due out.
+- The forecasts are always worked out from the maze as it is now. What they predict is only tested.
+
+The proofs are about calls that return. They don't rule out a panic, or show that working out a forecast ends.
 
 ## What's only tested
-- What visitors see, and which way each habit turns. The choice is a function that's given only the habit and the ways in sight, and a test changes everything that's out of view.
-- Steering, the way that the mower turns aside, the first maze, the forecasts and the number of stars.
-- The screen, the keys, the pace of the ticks and the passing of the days.
+- Whole days against a plain model (src/model.tests), with random keys and with crowds. That's what checks how a habit breaks a tie, steering, the way that the mower turns aside, and the exact times for crossing a cell and for regrowth.
+- The screen, read back and compared with that model at moments all through each day: the map, the colors, the route, each guest's clock and forecast, the score and the exit book.
+- The briefings, each key, the pause, and that a tick is a tenth of a second.
+- The first maze, the guest list, the numbers in the quotas, the order of the book, and carrying stars from day to day.
 - The balance: an autopilot that plans delights most guests, and a mower that's left alone delights few.
 
 Indexes and arithmetic that the compiler doesn't prove safe are checked at run time.
