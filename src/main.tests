@@ -2,6 +2,7 @@
 import sockets { FakeSignals }
 import system { FakeEnv, FakeLog, FakeStdin, FakeStdout }
 import unix { FakeTerminal }
+import ./autopilot { Autopilot }
 
 with Env = FakeEnv.new(),
   Log = FakeLog.new(),
@@ -42,6 +43,24 @@ test "the options choose the seed and the day" {
   Env.arguments = ["--seed", "4321", "--day", "friday"]
   Stdin.after(1s, "q")
   expect main() == 0 and Stdout.out.contains("seed 4321") and Stdout.out.contains("Friday")
+}
+
+test "the week after the last seed's can be played again with --seed" {
+  set_time_limit(120s)
+  run_as_written()
+  var app = App.new(4_294_967_295, :saturday), pilot = Autopilot.new(4)
+  app.carry_on()
+  while app.phase is :mowing {
+    if pilot.next_key(app.farm) is some(heading) { app.steer(heading) }
+    app.tick()
+  }
+
+  app.carry_on()
+  expect app.day == :monday
+
+  Env.arguments = ["--seed", "{app.seed}"]
+  Stdin.after(1s, "q")
+  expect main() == 0 and Stdout.out.contains("seed {app.seed}")
 }
 
 test "there's no mowing on Sunday" {
