@@ -4,12 +4,15 @@ import ./forecast { Forecast }
 import ./grid { Heading, Spot }
 import ./week { Day, count_within_wish }
 
+// The game and --seed share this type, so any seed that's on the screen can be asked for again.
+pub type Seed = u32
+
 pub type Phase = briefing | mowing | paused | closed
 
 // Visitors are known by their place in the day's list of visits. `chosen` is the one whom the
 // player last asked to watch.
 pub type App {
-  pub readonly seed: Int,
+  pub readonly seed: Seed,
   pub readonly day: Day,
   pub readonly phase: Phase = :briefing,
   pub readonly farm: Farm,
@@ -24,7 +27,7 @@ pub type App {
   // The forecasts are never out of date.
   claim identical(@forecasts, forecast.look_ahead(@farm.maze))
 
-pub fn App.new(seed: Int, day: Day) -> App {
+pub fn App.new(seed: Seed, day: Day) -> App {
   farm = Farm.new(seed, day)
   App { seed, day, forecasts: forecast.look_ahead(farm.maze), farm }
 }

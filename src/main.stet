@@ -6,13 +6,13 @@ import io
 import screen_io { ScreenIo }
 import terminal
 import extra/term_ui as ui
-import ./app { App }
+import ./app { App, Seed }
 import ./view
 import ./week { Day }
 
 // Mowing the Living Maze: get each visitor out of the corn after the adventure they paid for.
 data Options {
-  seed: u32?,          // play the same mazes again
+  seed: Seed?,         // play the same mazes again
   day: Day = :monday,  // start on a later day
 }
 
@@ -36,7 +36,7 @@ fn run_on_screen(edit app: App) -> ui.Ending {
 
 fn main() -> u8 {
   options = cli.read<Options>("mowing") catch e { return cli.report(e) }
-  var app = App.new(options.seed else Random.below(1_000_000), options.day)
+  var app = App.new(options.seed else Seed(Random.below(1_000_000)), options.day)
   ending = run_on_screen(edit app) catch e {
     return io.report(1, "mowing: can't use the terminal: {e}")
   }

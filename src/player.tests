@@ -1,14 +1,14 @@
 // Someone at the keyboard, for the tests. A Session runs the view with no terminal.
 import extra/term_ui as ui
 import extra/tui
-import ./app { App }
+import ./app { App, Seed }
 import ./ticks
 import ./view
 import ./week { Day }
 
 pub data Player { app: App, session: ui.Session }
 
-pub fn Player.at_briefing(day: Day, seed: Int = 1) -> Player {
+pub fn Player.at_briefing(day: Day, seed: Seed = 1) -> Player {
   var player = Player { app: App.new(seed, day), session: ui.Session.new((80, 24)) }
   _ = player.screen()
   player

@@ -2,6 +2,7 @@
 // and compare it with the plain model.
 import random
 import extra/tui { Color, Style }
+import ./app { Seed }
 import ./grid { Heading }
 import ./model { Cell, Model, Person }
 import ./player { Player }
@@ -11,7 +12,7 @@ import ./week { Day }
 // `chosen` is the visitor whom Tab last picked.
 type Game { player: Player, plain: Model, chosen: Int? = none }
 
-fn Game.new(day: Day, seed: Int) -> Game {
+fn Game.new(day: Day, seed: Seed) -> Game {
   var player = Player.at_briefing(day, seed)
   player.press("\r")
   Game { plain: Model.new(player.app.farm), player }
@@ -258,7 +259,7 @@ fn is_on_the_edge(plain: Model) -> Bool {
 test "all day, the screen says what's true, whether or not the player uses Tab" {
   set_time_limit(120s)
   (day, uses_tab) = (each(Day.all), each(false, true))
-  var game = Game.new(day, Int(day)), rng = random.new(Int(day))
+  var game = Game.new(day, Seed(Int(day))), rng = random.new(Int(day))
   while game.player.app.phase is :mowing {
     if game.plain.now % 23 == 0 or is_on_the_edge(game.plain) { game.expect_true_screen() }
     if rng.chance(0.1) { game.steer(Heading.all[rng.below(4)]) }
@@ -278,7 +279,7 @@ test "the list says when someone will be out, once the mower has cut them a way"
 // Left alone on Monday, seed 1 delights one guest and seed 6 delights two, which is the quota.
 test "the exit book has everyone once, in the order that they left, and says who's hired" {
   (day, seed, outcome) = each(
-    (Day.monday, 1, "1 delighted, and you needed 2. The farmer says to try Monday again."),
+    (Day.monday, Seed(1), "1 delighted, and you needed 2. The farmer says to try Monday again."),
     (:monday, 6, "2 delighted, and you needed 2. You're hired for Tuesday."),
     (:saturday, 1, "1 delighted, and you needed 5. The farmer says to try Saturday again."),
   )
