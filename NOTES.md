@@ -25,7 +25,7 @@
 - Nobody leaves by the entrance. If it has grown over, a guest waits in the gate, and their time runs.
 - The farmer fetches a guest 10 seconds after their last chance of delight. That's the time that the book records.
 - A visit within a twentieth of the wish earns three stars, and one within an eighth earns two.
-- A day that's lost or restarted is played again with the same maze and guests, and its stars are dropped. After Saturday, a new week begins with the next seed.
+- A day that's lost or restarted is played again with the same maze and guests, and its stars are dropped. After Saturday, a new week begins with the next seed, and 0 comes after 4294967295.
 - The route on the map is the next 12 seconds of one visitor's walk. Until Tab picks someone, and after they've left, it's that of whoever is due out first and isn't yet stranded. If all are stranded, it's the one who was due first.
 - Where visitors share a cell, the map shows the one who came in last.
 - No time passes in a pause, on a page, or while the terminal is too small. In that last case, `q` quits at once.

@@ -67,7 +67,7 @@ pub fn App.carry_on(edit self) {
   claim if old @phase is :closed
       and count_within_wish((old @farm).maze.book()) >= (old @day).quota {
     @day == ((old @day).next() else :monday)
-      and @seed == old @seed + (if old @day is :saturday { 1 } else { 0 })
+      and @seed == (old @seed + (if old @day is :saturday { 1 } else { 0 })) % 4_294_967_296
   } else {
     @day == old @day and @seed == old @seed
   }
@@ -77,7 +77,7 @@ pub fn App.carry_on(edit self) {
     :closed if not @is_won() => @restart_day()
     :closed => self = match @day.next() {
       some(next) => App { ..App.new(@seed, next), earlier_stars: @stars() }
-      none => App.new(@seed + 1, :monday)
+      none => App.new(@seed +% 1, :monday)
     }
   }
 }

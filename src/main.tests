@@ -56,7 +56,7 @@ test "the week after the last seed's can be played again with --seed" {
   }
 
   app.carry_on()
-  expect app.day == :monday
+  expect app.day == :monday and app.seed == 0
 
   Env.arguments = ["--seed", "{app.seed}"]
   Stdin.after(1s, "q")
