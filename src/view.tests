@@ -35,6 +35,14 @@ test "each steering key plans the turn that README.md gives it" {
   expect player.app == steered
 }
 
+test "the W that the help line names steers as a capital too" {
+  var player = Player.new()
+  expect player.screen().contains("WASD")
+  player.press("W")
+  player.wait(200ms)
+  expect player.screen().contains("▲▲")
+}
+
 test "two keys that arrive together are taken in the order that they were typed" {
   (keys, x, y) = each(("wa", 12, 7), ("aw", 11, 8))
   var player = Player.new()
