@@ -43,6 +43,28 @@ test "the W that the help line names steers as a capital too" {
   expect player.screen().contains("▲▲")
 }
 
+test "on every screen, each letter does the same with Caps Lock on" {
+  var player = Player.at_briefing(:monday)
+  phase = each(Phase.all)
+  if phase is not :briefing { player.press("\r") }
+  if phase is :paused { player.press(" ") }
+  while phase is :closed and player.app.phase is :mowing { player.app.tick() }
+
+  // The mower starts eastward, so a first turn is needed for east to be a change.
+  if each(false, true) { player.press("\x1b[A") }
+  player.session.resize(each((80, 24), (79, 24)))
+  _ = player.screen()
+  expect player.app.phase == phase
+
+  for letter in "abcdefghijklmnopqrstuvwxyz".chars {
+    var small = copy player, capital = copy player
+    small.press("{letter}")
+    capital.press("{letter.upper_ascii()}")
+    expect capital.session.has_quit() == small.session.has_quit()
+    expect capital.app == small.app
+  }
+}
+
 test "two keys that arrive together are taken in the order that they were typed" {
   (keys, x, y) = each(("wa", 12, 7), ("aw", 11, 8))
   var player = Player.new()
