@@ -16,6 +16,8 @@ It needs 80 columns by 24 rows, and looks best in 256 colors. It saves nothing.
 | Enter | Leave a briefing or the exit book |
 | `q` | Quit. While you're mowing, the first press only pauses |
 
+Letters work in either case.
+
 ## How to play
 - A mown cell closes after 40 seconds, and a trodden one after 15. It turns greener as it goes.
 - A visitor is a letter. They're blue while getting out would leave them **bored**, yellow while they'd be **delighted**, and pink once they're **stranded**. Delight is a visit within a quarter of their wish, and earns up to three stars.

@@ -18,7 +18,7 @@ pub fn show(edit app: App) {
   ui.with_size((columns, rows) => {
     if columns < width or rows < height {
       ui.text("The maze needs {width} columns and {height} rows. It waits while you make room.")
-      if ui.is_pressed(:char('q')) { ui.quit() }
+      if is_letter_pressed('q') { ui.quit() }
     } else {
       ui.column(padding: ((columns - width) / 2, (rows - height) / 2), () => farm_screen(app))
       controls(edit app)
@@ -68,7 +68,7 @@ fn controls(edit app: App) {
       if ui.is_pressed(:tab) { app.watch_next() }
 
       // Q is next to W and A, so a slip of the finger only pauses.
-      if ui.is_pressed(:char(' ')) or ui.is_pressed(:char('q')) { app.pause() }
+      if ui.is_pressed(:char(' ')) or is_letter_pressed('q') { app.pause() }
     }
     :briefing => page(app.day.title, () => {
       pages.briefing(app)
@@ -77,8 +77,8 @@ fn controls(edit app: App) {
     :paused => {
       if ui.is_pressed(:char(' ')) or ui.is_pressed(:enter) { app.carry_on() }
       if ui.is_pressed(:tab) { app.watch_next() }
-      if ui.is_pressed(:char('r')) { app.restart_day() }
-      if ui.is_pressed(:char('q')) { ui.quit() }
+      if is_letter_pressed('r') { app.restart_day() }
+      if is_letter_pressed('q') { ui.quit() }
     }
     :closed => page("{app.day.title}'s exit book", () => {
       pages.exit_book(app)
@@ -93,21 +93,27 @@ fn page(title: Str, children: fn()) {
 
 fn page_keys(edit app: App, enter_help: Str) {
   if ui.is_pressed(:enter, help: enter_help) { app.carry_on() }
-  if ui.is_pressed(:char('q'), help: "quit") { ui.quit() }
+  if is_letter_pressed('q', help: "quit") { ui.quit() }
   ui.key_help()
 }
 
-table steering_keys(heading: Heading) -> [Key; 3] {
-  :north => [:up, :char('w'), :char('k')]
-  :east  => [:right, :char('d'), :char('l')]
-  :south => [:down, :char('s'), :char('j')]
-  :west  => [:left, :char('a'), :char('h')]
+table steering_keys(heading: Heading) -> (Key, [Char; 2]) {
+  :north => (:up, ['w', 'k'])
+  :east  => (:right, ['d', 'l'])
+  :south => (:down, ['s', 'j'])
+  :west  => (:left, ['a', 'h'])
 }
 
 fn read_steering(edit app: App) {
   for heading in Heading.all {
-    for key in steering_keys(heading) {
-      if ui.is_pressed(key) { app.steer(heading) }
+    (arrow, letters) = steering_keys(heading)
+    if ui.is_pressed(arrow) or letters.any(letter => is_letter_pressed(letter)) {
+      app.steer(heading)
     }
   }
+}
+
+// A capital counts too, so that Caps Lock doesn't take the controls away.
+fn is_letter_pressed(letter: Char, help: Str = "") -> Bool {
+  ui.is_pressed(:char(letter), help: help) or ui.is_pressed(:char(letter.upper_ascii()))
 }
