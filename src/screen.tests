@@ -268,6 +268,13 @@ test "all day, the screen says what's true, whether or not the player uses Tab" 
   }
 }
 
+test "corn that stands behind the mower at the start is drawn as corn" {
+  var game = Game.new(:monday, 2)
+  behind = game.plain.mower.behind()
+  expect game.plain.ticks_left(behind) == 0
+  expect game.look().glyphs(behind) == "ΨΨ"
+}
+
 test "the list says when someone will be out, once the mower has cut them a way" {
   var game = Game.new(:monday, 1)
   for _ in 0..200 { game.tick() }
