@@ -128,6 +128,9 @@ table ground_color(ticks_left: Int) -> Color {
 }
 
 fn expected_glyphs(plain: Model, cell: Cell, route: Set<Cell>) -> Text {
+  // Nothing is ever drawn over standing corn.
+  if plain.ticks_left(cell) == 0 and cell != plain.entrance { return corn_glyphs(0) }
+
   if plain.people.last_where(person => person.at == cell) is some(person) {
     visitor_glyphs(person)
   } else if cell == plain.mower.at {
@@ -136,7 +139,7 @@ fn expected_glyphs(plain: Model, cell: Cell, route: Set<Cell>) -> Text {
     "░░"
   } else if cell == plain.entrance {
     "IN"
-  } else if route.has(cell) and plain.ticks_left(cell) > 0 {
+  } else if route.has(cell) {
     "• "
   } else {
     corn_glyphs(plain.ticks_left(cell))
@@ -266,6 +269,12 @@ test "all day, the screen says what's true, whether or not the player uses Tab" 
     if uses_tab and rng.chance(0.01) { game.press_tab() }
     game.tick()
   }
+}
+
+test "any day opens with a true screen" (day: Day, seed: Seed) {
+  set_time_limit(120s)
+  var game = Game.new(day, seed)
+  game.expect_true_screen()
 }
 
 test "corn that stands behind the mower at the start is drawn as corn" {
