@@ -37,7 +37,7 @@ fn put(edit frame: Frame, spot: Spot, glyphs: Str, style: Style) {
 // `route` is the cells to mark with footprints.
 pub fn draw(edit frame: Frame, farm: Farm, route: Set<Spot>) {
   draw_field(edit frame, farm.maze.corn, route)
-  draw_mower(edit frame, farm.mower)
+  draw_mower(edit frame, farm.mower, farm.maze.corn)
   for visit in farm.maze.visits { draw_visitor(edit frame, visit, farm.maze.now) }
 }
 
@@ -90,8 +90,9 @@ table mower_glyphs(heading: Heading) -> Str {
   :west  => "◄◄"
 }
 
-fn draw_mower(edit frame: Frame, mower: Mower) {
-  put(edit frame, mower.behind, "░░", clippings_style)
+fn draw_mower(edit frame: Frame, mower: Mower, corn: Field) {
+  // Before its first move, the corn behind it may still be standing.
+  if corn.is_open(mower.behind) { put(edit frame, mower.behind, "░░", clippings_style) }
   put(edit frame, mower.at, mower_glyphs(mower.heading), mower_style)
 }
 
