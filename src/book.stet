@@ -50,7 +50,13 @@ pub fn Guest.verdict(self, visit_ticks: Size) -> Verdict {
   }
 }
 
-pub fn Entry.verdict(self) -> Verdict { @guest.verdict(@ticks) }
+pub fn Entry.verdict(self) -> Verdict {
+  // The book goes by the ticks alone, however the guest got out.
+  claim (result is :bored) == (4 * @ticks < 3 * @guest.wish)
+  claim (result is :stranded) == (4 * @ticks > 5 * @guest.wish)
+
+  @guest.verdict(@ticks)
+}
 
 // A delighted guest gives more stars the closer the visit was to their wish.
 pub fn Entry.stars(self) -> Int {
