@@ -1,7 +1,7 @@
 // Proofs of the rules in NOTES.md that compare two farms or span many ticks. Nothing calls these.
 // Each is about the real Farm.tick, from any state that a farm can be in.
 import ./farm { Farm }
-import ./grid { Heading, Spot }
+import ./grid { Heading, Spot, Turn }
 import ./sight { Scene }
 import ./visit { Visit, Walker }
 
@@ -65,6 +65,28 @@ pub proof fn moves_by_habit_and_sight(a: Farm, in_a: Size, b: Farm, in_b: Size, 
     prove sight.can_see(one.corn, one.machinery, walker.at, walker.facing.after(turn), to)
     prove (to == one.corn.gates.exit) == (to == other.corn.gates.exit)
   }
+}
+
+// The exit never shuts. Someone who's next to it walks out with their next step, whatever their
+// habit, the corn, the mower and the other visitors do.
+pub proof fn exit_lets_people_out(farm: Farm, place: Size, walker: Walker, heading: Heading) {
+  require place < farm.maze.visits.size and farm.maze.visits[place].stage == :inside(walker)
+  require walker.at.next(heading) == farm.maze.corn.gates.exit and is_due_to_step(farm, place)
+  claim if ticked(farm) returns later { later.maze.visits[place].stage is :gone(_, false) }
+
+  // They can see it, and it's the only way that shows it.
+  now = scene(farm)
+  exit = now.corn.gates.exit
+  prove sight.can_see(now.corn, now.machinery, walker.at, heading, exit)
+  ways = sight.look_around(now.corn, walker.at, walker.facing, now.people, now.machinery)
+  prove any turn: Turn { walker.facing.after(turn) == heading }
+  prove ways.any(way => way.shows_exit)
+  prove every way in ways {
+    if way.shows_exit { walker.facing.after(way.turn) == heading }
+  }
+
+  prove farm.maze.visits[place].guest.habit.choose(ways) is some(turn)
+    and walker.facing.after(turn) == heading
 }
 
 fn ticked(take farm: Farm) -> Farm {
