@@ -40,6 +40,9 @@ pub fn App.stars(self) -> Int {
 }
 
 pub fn App.steer(edit self, heading: Heading) {
+  claim identical(self, App { ..old self, farm: @farm })
+  claim identical(@farm.maze, old @farm.maze)
+
   if @phase is :mowing { @farm.steer(heading) }
 }
 
@@ -47,6 +50,7 @@ pub fn App.tick(edit self) {
   // No time passes in a pause or on a page.
   claim if old @phase is :mowing {
     @farm.maze.now == old @farm.maze.now + 1
+      and identical(self, App { ..old self, farm: @farm, forecasts: @forecasts, phase: @phase })
   } else {
     identical(self, old self)
   }
@@ -58,6 +62,8 @@ pub fn App.tick(edit self) {
 }
 
 pub fn App.pause(edit self) {
+  claim identical(self, App { ..old self, phase: @phase })
+
   if @phase is :mowing { @phase = :paused }
 }
 
@@ -71,6 +77,9 @@ pub fn App.carry_on(edit self) {
   } else {
     @day == old @day and @seed == old @seed
   }
+
+  // Play picks up just where it was left.
+  claim if old @phase is not :closed { identical(self, App { ..old self, phase: :mowing }) }
 
   match @phase {
     :briefing | :mowing | :paused => @phase = :mowing
@@ -131,6 +140,15 @@ pub fn App.watched_route(self) -> Set<Spot> {
 }
 
 pub fn App.watch_next(edit self) {
+  claim identical(self, App { ..old self, chosen: @chosen })
+
+  // It picks someone who's inside, and someone new unless there's nobody else.
+  claim if (old self).watched() is some(shown) {
+    @chosen is some(picked) and @is_inside(picked) and every place in 0..@farm.maze.visits.size {
+      if place != shown and @is_inside(place) { picked != shown }
+    }
+  }
+
   current = @watched() else return
   inside = @farm.maze.inside()
   @chosen = inside.first_where(index => index > current) else inside.first()

@@ -56,6 +56,8 @@ pub fn Maze.inside(self) -> List<Int> {
     result.has(place) == (@visits.get(place)?.stage is some(:inside(_)))
   }
 
+  claim result.is_sorted()
+
   var places = List<Int>()
   for place, visit in @visits {
     if visit.stage is :inside(_) { places.push(place) }

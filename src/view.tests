@@ -127,7 +127,9 @@ test "in a pause, Tab still picks another visitor, and Enter mows on" {
   player.press(" \t")
   expect player.screen().contains("►Bram") and player.app.phase == :paused
   player.press("\r")
-  expect player.app.phase == :mowing
+  expect player.app.phase == :mowing and player.screen().contains("►Bram")
+  player.press(" ")
+  expect player.screen().contains("►Bram")
 }
 
 test "q pauses first, and quits from there" {
