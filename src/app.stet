@@ -27,7 +27,14 @@ pub type App {
   // The forecasts are never out of date.
   claim identical(@forecasts, forecast.look_ahead(@farm.maze))
 
+// Whether this is the briefing, with the maze and guests that its seed and day always give.
+spec fn App.is_at_dawn(self) -> Bool {
+  @phase is :briefing and identical(@farm, Farm.new(@seed, @day))
+}
+
 pub fn App.new(seed: Seed, day: Day) -> App {
+  claim result.seed == seed and result.day == day and result.is_at_dawn()
+
   farm = Farm.new(seed, day)
   App { seed, day, forecasts: forecast.look_ahead(farm.maze), farm }
 }
@@ -78,8 +85,12 @@ pub fn App.carry_on(edit self) {
     @day == old @day and @seed == old @seed
   }
 
-  // Play picks up just where it was left.
-  claim if old @phase is not :closed { identical(self, App { ..old self, phase: :mowing }) }
+  // After the book, a day starts afresh. Otherwise, play picks up just where it was left.
+  claim if old @phase is :closed {
+    @is_at_dawn()
+  } else {
+    identical(self, App { ..old self, phase: :mowing })
+  }
 
   match @phase {
     :briefing | :mowing | :paused => @phase = :mowing
@@ -92,6 +103,8 @@ pub fn App.carry_on(edit self) {
 }
 
 pub fn App.restart_day(edit self) {
+  claim @seed == old @seed and @day == old @day and @is_at_dawn()
+
   self = App { ..App.new(@seed, @day), earlier_stars: @earlier_stars }
 }
 
