@@ -54,6 +54,10 @@ pub fn App.steer(edit self, heading: Heading) {
 }
 
 pub fn App.tick(edit self) {
+  // A tick that panicked or hung would stop the mower, and leave the guests in for good.
+  claim never panics
+  claim terminates
+
   // No time passes in a pause or on a page.
   claim if old @phase is :mowing {
     @farm.maze.now == old @farm.maze.now + 1

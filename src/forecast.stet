@@ -12,9 +12,17 @@ pub data Forecast { entry: Entry, route: Set<Spot> }
 
 // Returns a forecast for each visitor who's inside, by their place in the list of visits.
 pub fn look_ahead(maze: Maze) -> Map<Int, Forecast> {
+  claim terminates
+  claim every place: Int { result.has(place) == maze.inside().has(place) }
+
   inside = maze.inside()
   var future = copy maze, routes = List.filled(maze.visits.size, Set<Spot>())
   while inside.any(index => future.visits[index].entry() is none) {
+    invariant future.visits.size == maze.visits.size
+
+    // No Arrival is later than tick 6000, and no Wish has a time limit over 1600.
+    decreases 6000 + 1600 - future.now
+
     future.tick([])
     if future.now - maze.now > route_ticks { continue }
     for index in inside {
