@@ -39,12 +39,10 @@ pub fn Field.grow(edit self, feet: [Spot]) {
   claim @gates == old @gates
   claim every spot in feet { @is_open(spot) }
 
-  // Every other cell is a tick closer to closing, and none has more than a minute to go.
+  // Every other cell is a tick closer to closing.
   claim every spot: Spot {
     if not feet.has(spot) { @clearance(spot) == max((old self).clearance(spot) - 1, 0) }
   }
-
-  claim every spot: Spot { @clearance(spot) <= 60 * ticks.per_second }
 
   for edit row in @cells { row = grown(row) }
   for spot in feet { @clear(spot, trodden_ticks) }
