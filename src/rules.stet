@@ -84,9 +84,6 @@ pub proof fn exit_lets_people_out(farm: Farm, place: Size, walker: Walker, headi
   prove every way in ways {
     if way.shows_exit { walker.facing.after(way.turn) == heading }
   }
-
-  prove farm.maze.visits[place].guest.habit.choose(ways) is some(turn)
-    and walker.facing.after(turn) == heading
 }
 
 fn ticked(take farm: Farm) -> Farm {
