@@ -33,19 +33,21 @@ These hold for any maze, guests and keys. They count in ticks, and stop short of
 - Corn never closes on a visitor or on the mower. A cell that nobody is on for 600 ticks is corn at the end of them, unless it's a gate.
 - Within any three ticks, the mower moves to a neighboring cell. It stays on the lanes, and is never on the same cell as a visitor.
 - A visitor sees just what's in four straight, open lines. On every fourth tick of their visit, they take one step: toward the exit if they see it, or else along a way that their habit likes best. They only stand still if they're shut in, and never step into corn.
+- The exit never shuts: whoever is next to it walks out with their next step.
 - Two visitors with the same habit, place, facing and view take the same step, whatever else is on their farms.
 - Every guest on the day's list comes in at their time, and is out at most 100 ticks after five quarters of their wish. Nobody is fetched sooner.
 - The book has exactly one line for each guest who's out, with the exact ticks from entry to exit. It says bored just when that's under three quarters of their wish, and stranded just when it's over five quarters. A visit earns three stars just when it's within a twentieth of the wish, two within an eighth, and one within a quarter.
-- A day closes just when all of its guests are in the book. Leaving the book leads to the next day just when the quota was delighted.
-- The visitor who's watched is the one that the player picked, while they're inside. Otherwise, if anyone inside isn't yet stranded, it's the first of those who's due out.
+- A day closes just when all of its guests are in the book. Leaving the book leads to the next day just when the quota was delighted. A day that follows the book or a restart begins with the maze and guests of its own seed and day.
+- The visitor who's watched is the one that the player picked, while they're inside. No tick, turn or pause changes that pick, and picking again moves to someone else if there is anyone. Without such a pick, if anyone inside isn't yet stranded, it's the first of those who's due out.
 - The forecasts are always worked out from the maze as it is now. What they predict is only tested.
+- A tick, with its forecasts, always ends and never panics.
 
-The proofs are about calls that return. They don't rule out a panic, or show that working out a forecast ends.
+The other proofs are about calls that return. They don't rule out a panic in setting up a day or drawing the screen, or show that cutting the first maze ends.
 
 ## What's only tested
 - Whole days against a plain model (src/model.tests), with random keys and with crowds. That's what checks how a habit breaks a tie, steering, the way that the mower turns aside, and the exact times for crossing a cell and for regrowth.
 - The screen, read back and compared with that model at moments all through each day: the map, the colors, the route, each guest's clock and forecast, the score and the exit book.
-- The briefings, each key, the pause, and that a tick is a tenth of a second.
+- The briefings, each key in both cases, the order that Tab goes in, and that a tick is a tenth of a second.
 - The first maze, the guest list, the numbers in the quotas, the order of the book, and carrying stars from day to day.
 - The balance: an autopilot that plans delights most guests, and a mower that's left alone delights few.
 
