@@ -47,7 +47,7 @@ The other proofs are about calls that return. They don't rule out a panic in set
 ## What's only tested
 - Whole days against a plain model (src/model.tests), with random keys and with crowds. That's what checks how a habit breaks a tie, steering, the way that the mower turns aside, and the exact times for crossing a cell and for regrowth.
 - The screen, read back and compared with that model at moments all through each day: the map, the colors, the route, each guest's clock and forecast, the score and the exit book.
-- The briefings, each key in both cases, the order that Tab goes in, and that a tick is a tenth of a second.
+- The briefings, each key in both cases, the pause, the order that Tab goes in, and that a tick is a tenth of a second.
 - The first maze, the guest list, the numbers in the quotas, the order of the book, and carrying stars from day to day.
 - The balance: an autopilot that plans delights most guests, and a mower that's left alone delights few.
 
