@@ -1,10 +1,8 @@
 # Notes
 
 ## Open questions about the spec
-- **What does a mower that can't stop do when people surround it?** Here they can't. Visitors keep off the mower and the cell that it has just left, so it can always turn back.
-- **What happens to a visitor who never finds the exit?** Here the farmer fetches them, and the book says that they were stranded. So is anyone who walks out too late.
-- **How close to their wish must a visit be?** Here, within a quarter of it either way, with both ends included.
-- **How much can a visitor tell by looking at the corn?** Here an explorer judges a lane by its first cell alone, and can tell one tick's growth from the next, though the map shows just four stages. They could instead go by those stages, or by the whole lane.
+- **Can a guest who isn't in yet be watched?** Here they can't, as before. A preview gives their forecast and their small letter, but no dots until they come in.
+- **What shows when a cell has more marks than its two characters?** Here a visitor who's there now keeps the whole cell, so a mark under them isn't seen. The rules below give the order for the rest.
 
 ## Rules that must always hold
 1. Corn never closes on a visitor or on the mower.
@@ -13,21 +11,45 @@
 4. Visitors choose turns only from their own habit and what they can see, and never walk through corn.
 5. Each visit is graded on the exact ticks between entry and exit.
 6. Everyone who goes in comes out, and is in the exit book exactly once.
+7. The preview never lies. If the player resumes and doesn't steer, the route ends on the tick shown, with the mower, the visitors, their forecasts and the book just as previewed.
+8. Drawing a route and rubbing it out changes nothing in the day, not even a remembered turn.
 
 ## Other rules
 - Lanes run along every second row and column. The corn between them can't be cut, and the mower can't leave by a gate.
 - The mower takes 2 ticks to cross an open cell, and 3 to cut standing corn. A visitor takes 4.
 - The mower remembers two turns, and a third replaces the second. One that's blocked at its crossing is forgotten. A turn back waits for any turn that was asked for before it.
 - At the fence or a person, the mower turns right, or else left, or else back. Between crossings, it can only turn back.
+- People can't surround the mower. They keep off it and the cell that it has just left, so it can always turn back.
 - Visitors see in four straight lines, as far as the corn, the fence, the mower or the cell that it has just left. They can pass each other and share a cell.
 - Only a loner turns back before a dead end, though anyone does for an exit in sight.
 - Between ways that they like equally, a chaser tries ahead, left and right, a strider or a loner ahead, right and left, and an explorer left, right and ahead.
+- An explorer judges a lane by its first cell alone, and can tell one tick's growth from the next, though the map shows just four stages.
 - Nobody sees a guest who's still in the entrance, or one who's on their own cell.
 - Nobody leaves by the entrance. If it has grown over, a guest waits in the gate, and their time runs.
 - The farmer fetches a guest 10 seconds after their last chance of delight. That's the time that the book records.
+- A guest who's fetched is stranded, and so is anyone who walks out too late.
+- A visit delights if it's within a quarter of the wish either way, with both ends included.
 - A visit within a twentieth of the wish earns three stars, and one within an eighth earns two.
 - A day that's lost or restarted is played again with the same maze and guests, and its stars are dropped. After Saturday, a new week begins with the next seed, and 0 comes after 4294967295.
-- The route on the map is the next 12 seconds of one visitor's walk. Until Tab picks someone, and after they've left, it's that of whoever is due out first and isn't yet stranded. If all are stranded, it's the one who was due first.
-- The list rounds a visitor's clock and forecast down to whole seconds, and its colors go by the exact ticks. "No way out" means that the farmer would come first.
-- Where visitors share a cell, the map shows the one who came in last.
+- With no route, the dots on the map are the next 12 seconds of one visitor's walk. Until Tab picks someone, and after they've left, they're for whoever is due out first and isn't yet stranded. If all are stranded, they're for the one who was due first.
+- The list rounds a visitor's clock and forecast down to whole seconds, and its colors and verdicts go by the exact ticks. "No way out" means that the farmer would come first.
+- Where visitors share a cell, the map shows the one who came in last, with a `+` in place of the way that they face.
+- Corn that can never be cut looks different from corn on a lane. That, a shared cell, a forecast's verdict and a route's marks are all clear without color.
+- Nothing of the last entries or the steering help shows beneath the exit book. After a lost day, it offers "try again".
 - No time passes in a pause, on a page, or while the terminal is too small. In that last case, `q` quits at once.
+
+### Routes
+- Space on a briefing opens the pause, before the first tick.
+- In the pause, a steering key adds a leg: two cells, to the next crossing that way. Legs may double back. Backspace takes off the last leg, and `c` clears the route.
+- A route starts at the crossing that the mower is on, or else the one that it's heading for, even if it remembers a turn back. The cell that takes it there isn't a leg.
+- A key adds nothing if the route has 40 legs or it points at the fence, which includes the gates. The screen says which, until the next drawing key or the end of the pause.
+- Resuming with a route forgets any remembered turns, and the mower follows the route at its usual pace. Visitors know nothing of it.
+- A route ends on the first tick when the day closes, a person is on its next cell as the mower is due to move, or the mower enters its last crossing. The first opens the exit book, even if the mower arrives on that tick. The others pause the game.
+- A mower whose route is blocked moves as it does when a turn is blocked: straight on if it can, or else right, left or back. The pause names whoever was in the way, and of several, the last one in.
+- Steering on the way drops the route without a pause, and that key steers as usual. A restart drops it too.
+- Pausing on the way keeps the unfinished legs. One that's half driven counts toward the 40, and Backspace can take it off.
+- While there's a route, paused or not, the screen shows how it will end if nobody steers. A line gives its legs, the time until the end in seconds and tenths, and who'll be in the way. That line, and a message, each take a row from the last entries of the book.
+- The map stays in the present. It marks the route's remaining cells, those that won't be reached, where the mower will be, and with a small letter where each visitor will be. A cell that the route crosses twice counts as reached if it's reached once.
+- A cell shows its small letters first, then the route's mark, then a dot, as far as they fit. For three letters or more, it shows the last one in and a `+`. Nothing is drawn over a visitor. The mower keeps half of its cell, and lends the other half to a small letter or to the mark for where it will be.
+- In a preview the list keeps its present clocks. It gives each guest who'll have come in the forecast that they'll have at the end, or their exact time, verdict and stars if they'll be out.
+- In a preview the dots are the watched visitor's walk during the route, and for 12 forecast seconds after it.
