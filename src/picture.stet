@@ -4,6 +4,7 @@ import ./book { Guest, Verdict }
 import ./farm { Farm }
 import ./field { Field }
 import ./grid { Heading, Spot }
+import ./maze { Maze }
 import ./mower { Mower }
 import ./ticks
 import ./visit { Visit }
@@ -21,6 +22,7 @@ table Stage | seconds_left: Int | glyphs: Str | ink: u8 | ground: u8 {
 }
 
 const fence_style = Style { color: :numbered(137), background: :numbered(58) }
+const thicket_style = Style { color: :numbered(233), background: :numbered(22) }
 const gate_style = Style { color: :numbered(16), background: :numbered(220), bold: true }
 const mower_style = Style { color: :numbered(231), background: :numbered(160), bold: true }
 const clippings_style = Style { color: :numbered(160), background: :numbered(180) }
@@ -38,13 +40,15 @@ fn put(edit frame: Frame, spot: Spot, glyphs: Str, style: Style) {
 pub fn draw(edit frame: Frame, farm: Farm, route: Set<Spot>) {
   draw_field(edit frame, farm.maze.corn, route)
   draw_mower(edit frame, farm.mower, farm.maze.corn)
-  for visit in farm.maze.visits { draw_visitor(edit frame, visit, farm.maze.now) }
+  for visit in farm.maze.visits { draw_visitor(edit frame, visit, farm.maze) }
 }
 
 fn draw_field(edit frame: Frame, corn: Field, route: Set<Spot>) {
   for spot in grid.all_spots() {
     if spot.is_fence() {
       put(edit frame, spot, fence_glyphs(spot), fence_style)
+    } else if not spot.is_lane() {
+      put(edit frame, spot, "▓▓", thicket_style)
     } else if corn.is_open(spot) {
       stage = stage_at(corn, spot)
       style = Style { color: :numbered(stage.ink), background: :numbered(stage.ground) }
@@ -107,15 +111,16 @@ pub fn visitor_style(guest: Guest, ticks_inside: Size) -> Style {
   Style { color: :numbered(16), background: verdict_color(guest.verdict(ticks_inside)), bold: true }
 }
 
-fn draw_visitor(edit frame: Frame, visit: Visit, now: Size) {
+fn draw_visitor(edit frame: Frame, visit: Visit, maze: Maze) {
   :inside(walker) = visit.stage else return
   initial = visit.guest.name[..1]
   glyphs = match walker.facing {
+    _ if maze.people().count(spot => spot == walker.at) > 1 => "{initial}+"
     :north => "{initial}^"
     :east => "{initial}>"
     :south => "{initial}v"
     :west => "<{initial}"
   }
 
-  put(edit frame, walker.at, glyphs, visitor_style(visit.guest, now - visit.guest.arrival))
+  put(edit frame, walker.at, glyphs, visitor_style(visit.guest, maze.now - visit.guest.arrival))
 }

@@ -128,11 +128,14 @@ table ground_color(ticks_left: Int) -> Color {
 }
 
 fn expected_glyphs(plain: Model, cell: Cell, route: Set<Cell>) -> Text {
+  if cell.x % 2 == 0 and cell.y % 2 == 0 { return "▓▓" }
+
   // Nothing is ever drawn over standing corn.
   if plain.ticks_left(cell) == 0 and cell != plain.entrance { return corn_glyphs(0) }
 
   if plain.people.last_where(person => person.at == cell) is some(person) {
-    visitor_glyphs(person)
+    is_shared = plain.people.count(other => other.at == cell) > 1
+    if is_shared { "{person.guest.name[..1]}+" } else { visitor_glyphs(person) }
   } else if cell == plain.mower.at {
     mower_glyphs(plain.mower.facing.x, plain.mower.facing.y)
   } else if cell == plain.mower.behind() {
@@ -282,6 +285,24 @@ test "corn that stands behind the mower at the start is drawn as corn" {
   behind = game.plain.mower.behind()
   expect game.plain.ticks_left(behind) == 0
   expect game.look().glyphs(behind) == "ΨΨ"
+}
+
+test "the lanes can still be told from the corn between them once they've grown over" {
+  var game = Game.new(:monday, 3)
+  for _ in 0..600 { game.tick() }
+  expect game.look().text(9, 22, 32) == "ΨΨ▓▓ΨΨ▓▓ΨΨ"
+}
+
+test "a cell with several visitors shows the last one in, and that it's shared" {
+  var game = Game.new(:saturday, 3)
+  loop {
+    game.tick()
+    cells = game.plain.people.filter_map(person => person.at)
+    shared = cells.first_where(cell => cells.count(other => other == cell) > 1) else continue
+    last = game.plain.people.last_where(person => person.at == shared) else panic("they're there")
+    expect game.look().glyphs(shared) == "{last.guest.name[..1]}+"
+    return
+  }
 }
 
 test "the list says when someone will be out, once the mower has cut them a way" {
