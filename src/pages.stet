@@ -4,7 +4,7 @@ import extra/tui { Run, Style }
 import ./app { App }
 import ./book { Entry }
 import ./picture
-import ./roster { stars, verdict_style }
+import ./roster { face, stars, verdict_style }
 import ./ticks
 import ./week
 
@@ -19,13 +19,15 @@ pub fn briefing(app: App) {
       + "Anyone who sees the exit walks straight to it."
   )
   ui.styled_text([
-    Run { text: "Their color says how they'd leave now: " },
+    Run {
+      text: "Their color says how they'd leave now, and the face in a forecast how they'd leave then: ",
+    },
     verdict_run(:bored),
     Run { text: ", " },
     verdict_run(:delighted),
     Run { text: " or " },
     verdict_run(:stranded),
-    Run { text: ". The dots on the map show where one of them will walk." },
+    Run { text: " The dots on the map show where one of them will walk." },
   ])
 
   ui.column(() => {
@@ -40,7 +42,10 @@ pub fn briefing(app: App) {
 }
 
 fn verdict_run(verdict: book.Verdict) -> Run {
-  Run { text: verdict.name, style: Style { color: picture.verdict_color(verdict), bold: true } }
+  Run {
+    text: "{verdict.name} {face(verdict)}",
+    style: Style { color: picture.verdict_color(verdict), bold: true },
+  }
 }
 
 // The whole of the day's book, and what comes of it.

@@ -1,12 +1,12 @@
 // Draws the list of the day's guests beside the map, with two rows for each.
 import extra/tui { Frame, Style }
 import ./app { App }
-import ./book { Entry, Guest }
+import ./book { Entry, Guest, Verdict }
 import ./picture { verdict_color }
 import ./ticks
 
 pub const width = 24
-const bar_width = 12
+const bar_width = 9
 const faint = Style { dim: true }
 
 pub fn draw(edit frame: Frame, app: App) {
@@ -38,7 +38,8 @@ fn draw_inside(edit frame: Frame, row: Int, ticks_inside: Size, outlook: Entry) 
   frame.put(width - clock.size, row, clock, Style { bold: true })
 
   draw_bar(edit frame, row + 1, guest, ticks_inside)
-  label = if outlook.was_fetched { "no way out" } else { "out at {ticks.seconds(outlook.ticks)}" }
+  way_out = if outlook.was_fetched { "no way out" } else { "out at {ticks.seconds(outlook.ticks)}" }
+  label = "{way_out} {face(outlook.verdict())}"
   frame.put(width - label.size, row + 1, label, verdict_style(outlook))
 }
 
@@ -50,6 +51,13 @@ fn draw_bar(edit frame: Frame, row: Int, guest: Guest, ticks_inside: Size) {
     glyph = if moment <= ticks_inside { "■" } else if verdict is :delighted { "═" } else { "─" }
     frame.put(1 + cell, row, glyph, Style { color: verdict_color(verdict) })
   }
+}
+
+// A forecast has no room for its verdict's name. The briefing explains these.
+pub table face(verdict: Verdict) -> Str {
+  :bored     => ":|"
+  :delighted => ":)"
+  :stranded  => ":("
 }
 
 pub fn verdict_style(entry: Entry) -> Style { Style { color: verdict_color(entry.verdict()) } }

@@ -193,17 +193,27 @@ fn expect_true_list(screen: Screen, plain: Model, watched: Int?) {
       expect_true_bar(screen, row + 1, person)
 
       end = outlook[place]
-      expect screen.words(row + 1, list_column + 13)
-        == if end.was_fetched { "no way out" } else { "out at {end.ticks / 10}" }
+      expect screen.words(row + 1, list_column + 10) == forecast_text(end)
       expect verdict_shown(screen.style(row + 1, 79).color) == end.verdict()
     }
   }
 }
 
-// Each of the bar's 12 cells ends at a twelfth more of the longest visit that would delight.
+table face_of(verdict: Str) -> Str {
+  "bored"     => ":|"
+  "delighted" => ":)"
+  else        => ":("
+}
+
+fn forecast_text(end: Person) -> Text {
+  way_out = if end.was_fetched { "no way out" } else { "out at {end.ticks / 10}" }
+  "{way_out} {face_of(end.verdict())}"
+}
+
+// Each of the bar's 9 cells ends at a ninth more of the longest visit that would delight.
 fn expect_true_bar(screen: Screen, row: Int, person: Person) {
-  for part in 1..=12 {
-    then = Person { ..person, ticks: 5 * person.guest.wish / 4 * part / 12 }
+  for part in 1..=9 {
+    then = Person { ..person, ticks: 5 * person.guest.wish / 4 * part / 9 }
     to_come = if then.verdict() == "delighted" { '═' } else { '─' }
     (glyph, style) = screen.rows[row][list_column + part]
     expect glyph == if then.ticks <= person.ticks { '■' } else { to_come }
@@ -308,9 +318,9 @@ test "a cell with several visitors shows the last one in, and that it's shared" 
 test "the list says when someone will be out, once the mower has cut them a way" {
   var game = Game.new(:monday, 1)
   for _ in 0..200 { game.tick() }
-  expect game.look().words(3, list_column) == "■■■■───═════ no way out"
+  expect game.look().words(3, list_column) == "■■■──════ no way out :("
   for _ in 0..50 { game.tick() }
-  expect game.look().words(3, list_column) == "■■■■■──═════ out at 40"
+  expect game.look().words(3, list_column) == "■■■──════ out at 40 :)"
 }
 
 // Left alone on Monday, seed 1 delights one guest and seed 6 delights two, which is the quota.
@@ -347,6 +357,7 @@ test "each briefing gives the quota, the colors, and the habit of everyone who's
 
   legend = lines.find_where(line => line.contains("Their color")) else panic("there's no legend")
   expect expect_colored_verdicts(screen, legend, legend + 2) == 3
+  expect lines[legend..legend + 2].join(" ").contains("bored :|, delighted :) or stranded :(")
 
   for guest in guests {
     line = match guest.habit {
