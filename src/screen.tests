@@ -333,8 +333,12 @@ test "the exit book has everyone once, in the order that they left, and says who
   var game = Game.new(day, seed)
   while game.player.app.phase is :mowing { game.tick() }
   expect game.plain.people.all(person => person.has_gone)
-  expect game.look().book_lines(1, 20) == signers(game.plain).map(person => book_line(person))
-  expect game.player.screen().contains(outcome)
+  expect game.look().book_lines(1, 24) == signers(game.plain).map(person => book_line(person))
+  screen = game.player.screen()
+  expect screen.contains(outcome) and not screen.contains("steer")
+
+  is_won = outcome.contains("hired")
+  expect screen.contains("go on") == is_won and screen.contains("try again") != is_won
 }
 
 test "the stars of a day that was won are still shown on the next" {

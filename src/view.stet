@@ -45,6 +45,8 @@ fn farm_screen(app: App) {
     ui.canvas(width: :fixed(roster.width), (edit frame) => roster.draw(edit frame, app))
   })
 
+  // The exit book's page has the entries and its own keys.
+  if app.phase is :closed { return }
   ui.column(height: :fixed(book_rows), padding: (1, 0), () => pages.latest_entries(app, book_rows))
   help_line(app.phase)
 }
@@ -82,7 +84,7 @@ fn controls(edit app: App) {
     }
     :closed => page("{app.day.title}'s exit book", () => {
       pages.exit_book(app)
-      page_keys(edit app, "go on")
+      page_keys(edit app, if app.is_won() { "go on" } else { "try again" })
     })
   }
 }
