@@ -33,6 +33,8 @@ pub fn Farm.steer(edit self, heading: Heading) {
   @mower.steer(heading)
 }
 
+pub fn Farm.forget_turns(edit self) { @mower.forget_turns() }
+
 pub fn Farm.tick(edit self) {
   // A cell is a tick closer to closing unless the mower or a visitor is on it.
   claim every spot: Spot {

@@ -3,6 +3,7 @@ import ./grid { Spot }
 import ./model { Model, cell_of, step_of }
 import ./book
 import ./habit
+import ./route { Route }
 
 fn distance(a: Spot, b: Spot) -> Int { (a.x - b.x).abs() + (a.y - b.y).abs() }
 
@@ -114,6 +115,20 @@ test "a crowd of any habits, close behind each other, walks as the model does" (
 
   farm = Farm.new(seed, :monday)
   play_beside_model(Farm { ..farm, maze: Maze.new(farm.maze.corn, guests) }, edit rng)
+}
+
+test "of several people on a route's next cell, it's the last one in who's in the way" {
+  monday = Farm.new(3, :monday)
+  ada = monday.maze.visits[0].guest
+  latecomer = book.Guest { ..ada, arrival: 500 }
+  var farm = Farm { ..monday, maze: Maze.new(monday.maze.corn, [ada, ada, latecomer]) }
+  var route = Route.new()
+  for leg in 0..8 {
+    expect route.add_leg(farm.mower, if leg < 2 { :south } else { :west }) is none
+  }
+
+  for _ in 0..34 { expect route.follow(edit farm) is none }
+  expect route.follow(edit farm) == :blocked(1)
 }
 
 test "a seed repeats its day, and another seed doesn't" {

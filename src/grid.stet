@@ -51,6 +51,12 @@ pub fn Spot.next(self, heading: Heading) -> Spot? {
   Spot { x: try Column.of(@x + heading.dx), y: try Row.of(@y + heading.dy) }
 }
 
+// Returns the cell that leads from this crossing to the next one, and that crossing.
+pub fn Spot.link(self, heading: Heading) -> (Spot, Spot)? {
+  between = try @next(heading)
+  (between, try between.next(heading))
+}
+
 pub fn Spot.is_fence(self) -> Bool { @x == 0 or @x == columns - 1 or @y == 0 or @y == rows - 1 }
 
 // A lane is a cell that can be mown, whether or not corn stands on it now.

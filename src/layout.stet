@@ -33,7 +33,7 @@ fn winding_paths(start: Spot, edit rng: random.Rng) -> Map<Spot, Int> {
   var depths = Map.of_pairs([(start, 0)]), trail: List<Spot> = [start]
   while trail.last() is some(at) {
     uncut =
-      Heading.all.filter_map(heading => link(at, heading)).filter(((_, to)) => not depths.has(to))
+      Heading.all.filter_map(heading => at.link(heading)).filter(((_, to)) => not depths.has(to))
     if rng.choice(uncut) is some((between, to)) {
       depths[between] = 2 * trail.size - 1
       depths[to] = 2 * trail.size
@@ -44,10 +44,4 @@ fn winding_paths(start: Spot, edit rng: random.Rng) -> Map<Spot, Int> {
   }
 
   depths
-}
-
-// Returns the cell that leads from a crossing to the next one, and that crossing.
-fn link(crossing: Spot, heading: Heading) -> (Spot, Spot)? {
-  between = try crossing.next(heading)
-  (between, try between.next(heading))
 }

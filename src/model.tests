@@ -45,7 +45,8 @@ pub data Machine {
 
 pub fn Machine.behind(self) -> Cell { @at.plus(@facing.back()) }
 
-// `closes_at` has the tick at which each cell is corn again.
+// `closes_at` has the tick at which each cell is corn again. `legs` has the cells that are left of
+// each leg of the route, and `in_the_way` is whoever ended the last one.
 pub data Model {
   entrance: Cell,
   exit: Cell,
@@ -53,6 +54,8 @@ pub data Model {
   people: List<Person>,
   mower: Machine = Machine {},
   now: Int = 0,
+  legs: List<List<Cell>> = [],
+  in_the_way: Int? = none,
 }
 
 // Copies the first maze and the guest list from a farm that hasn't opened yet.
@@ -69,15 +72,40 @@ pub fn Model.new(farm: Farm) -> Model {
 pub fn Model.ticks_left(self, cell: Cell) -> Int { max(@closes_at[cell] - @now, 0) }
 
 pub fn Model.steer(edit self, heading: Heading) {
+  @legs = []
   step = step_of(heading)
   if step == (@mower.keys.last() else @mower.facing) { return }
   if @mower.keys.size == 2 { @mower.keys[1] = step } else { @mower.keys.push(step) }
 }
 
+// Returns whether it added a leg.
+pub fn Model.draw(edit self, heading: Heading) -> Bool {
+  var cells = List<Cell>(), from = @legs.last()?.last() else @mower.at
+  if from.x % 2 == 0 or from.y % 2 == 0 {
+    from = from.plus(@mower.facing)
+    cells.push(from)
+  }
+
+  step = step_of(heading)
+  if @legs.size == 40 or not from.plus(step).is_lane() { return false }
+  @legs.push(cells + [from.plus(step), from.plus(step).plus(step)])
+  true
+}
+
+pub fn Model.resume(edit self) {
+  @in_the_way = none
+  if not @legs.is_empty() { @mower.keys = [] }
+}
+
+pub fn Model.route_cells(self) -> List<Cell> { @legs.flat_map(leg => leg) }
+
+pub fn Model.is_over(self) -> Bool { @people.all(person => person.has_gone) }
+
 pub fn Model.tick(edit self) {
   @walk([@mower.at, @mower.behind()])
   if @now == @mower.moves_at { @move_mower() }
   @closes_at[@mower.at] = @now + 400
+  if @is_over() { @legs = [] }
 }
 
 fn Model.move_mower(edit self) {
@@ -86,6 +114,13 @@ fn Model.move_mower(edit self) {
   is_at_crossing = at.x % 2 == 1 and at.y % 2 == 1
   if @mower.keys.first() is some(key) and (is_at_crossing or key == ahead or key == ahead.back()) {
     steps.insert(0, @mower.keys.remove(0))
+  }
+
+  if @route_cells().first() is some(next) {
+    steps.insert(0, Cell { x: next.x - at.x, y: next.y - at.y })
+    @in_the_way = @people.find_last_where(person => person.at == next)
+    _ = @legs[0].remove(0)
+    @legs.retain(leg => not leg.is_empty() and @in_the_way is none)
   }
 
   step = steps.first_where(each_step => {
@@ -189,7 +224,7 @@ pub fn Model.inside(self) -> List<Int> {
   List.filled_by(@people.size, place => place).filter(place => @people[place].at is not none)
 }
 
-// Returns the place of the visitor whose route is shown unasked.
+// Returns the place of the visitor whose walk is shown unasked.
 pub fn Model.most_urgent(self) -> Int? {
   inside = @inside()
   hopeful = inside.filter(place => @people[place].verdict() != "stranded")
@@ -198,7 +233,7 @@ pub fn Model.most_urgent(self) -> Int? {
 }
 
 // Returns the cells that this visitor would stand on in the next 12 seconds, with no mower.
-pub fn Model.route(self, place: Int) -> Set<Cell> {
+pub fn Model.footsteps(self, place: Int) -> Set<Cell> {
   var future = copy self, cells = Set<Cell>()
   for _ in 0..120 {
     future.walk([])

@@ -43,6 +43,14 @@ pub fn Mower.steer(edit self, heading: Heading) {
   @planned.push(heading)
 }
 
+pub fn Mower.forget_turns(edit self) { @planned.clear() }
+
+// Returns the crossing that it's on, or else the one that it's heading for.
+pub fn Mower.next_crossing(self) -> Spot {
+  if @at.is_crossing() { return @at }
+  @at.next(@heading) else panic("a lane leads to a crossing")
+}
+
 // Lets one tick pass. The mower doesn't cut `corn` here, and only feels how hard it is to cross.
 pub fn Mower.drive(edit self, corn: Field, people: [Spot]) {
   proved require not people.has(@at) and not people.has(@behind)

@@ -150,7 +150,7 @@ fn expected_glyphs(plain: Model, cell: Cell, route: Set<Cell>) -> Text {
 }
 
 fn expect_true_map(screen: Screen, plain: Model, watched: Int?) {
-  route = watched.map(place => plain.route(place)) else Set()
+  route = watched.map(place => plain.footsteps(place)) else Set()
   covered = plain.people.filter_map(person => person.at) + [plain.mower.at, plain.mower.behind()]
   for y in 1..18 {
     for x in 1..26 {
