@@ -2,12 +2,16 @@
 import ./farm { Farm }
 import ./forecast { Forecast }
 import ./grid { Heading, Spot }
+import ./route { Refusal, Route }
 import ./week { Day, count_within_wish }
 
 // The game and --seed share this type, so any seed that's on the screen can be asked for again.
 pub type Seed = u32
 
 pub type Phase = briefing | mowing | paused | closed
+
+// What a pause has to tell the player: why a key added no leg, or who ended the last route.
+pub type Notice = refused(Refusal) | in_the_way(Int)
 
 // Visitors are known by their place in the day's list of visits. `chosen` is the one whom the
 // player last asked to watch.
@@ -17,6 +21,8 @@ pub type App {
   pub readonly phase: Phase = :briefing,
   pub readonly farm: Farm,
   pub readonly forecasts: Map<Int, Forecast>,
+  pub readonly route: Route = Route.new(),
+  pub readonly notice: Notice? = none,
   chosen: Int? = none,
   earlier_stars: Int = 0,
 }
@@ -47,10 +53,28 @@ pub fn App.stars(self) -> Int {
 }
 
 pub fn App.steer(edit self, heading: Heading) {
-  claim identical(self, App { ..old self, farm: @farm })
+  claim identical(self, App { ..old self, farm: @farm, route: @route })
   claim identical(@farm.maze, old @farm.maze)
 
-  if @phase is :mowing { @farm.steer(heading) }
+  if @phase is not :mowing { return }
+  @route = Route.new()
+  @farm.steer(heading)
+}
+
+pub fn App.add_leg(edit self, heading: Heading) {
+  if @phase is not :paused { return }
+  @notice = @route.add_leg(@farm.mower, heading).map(refusal => Notice.refused(refusal))
+}
+
+pub fn App.remove_leg(edit self) {
+  if @phase is not :paused { return }
+  @route.remove_leg()
+  @notice = none
+}
+
+pub fn App.clear_route(edit self) {
+  if @phase is not :paused { return }
+  (@route, @notice) = (Route.new(), none)
 }
 
 pub fn App.tick(edit self) {
@@ -60,14 +84,26 @@ pub fn App.tick(edit self) {
 
   // No time passes in a pause or on a page.
   claim if old @phase is :mowing {
-    @farm.maze.now == old @farm.maze.now + 1
-      and identical(self, App { ..old self, farm: @farm, forecasts: @forecasts, phase: @phase })
+    @farm.maze.now == old @farm.maze.now + 1 and identical(self, App {
+      ..old self,
+      farm: @farm,
+      forecasts: @forecasts,
+      phase: @phase,
+      route: @route,
+      notice: @notice,
+    })
   } else {
     identical(self, old self)
   }
 
   if @phase is not :mowing { return }
-  @farm.tick()
+  if @route.is_empty() {
+    @farm.tick()
+  } else if @route.follow(edit @farm) is some(ending) {
+    (@route, @phase) = (Route.new(), :paused)
+    if ending is :blocked(place) { @notice = :in_the_way(place) }
+  }
+
   @forecasts = forecast.look_ahead(@farm.maze)
   if @farm.maze.is_over() { @phase = :closed }
 }
@@ -75,7 +111,7 @@ pub fn App.tick(edit self) {
 pub fn App.pause(edit self) {
   claim identical(self, App { ..old self, phase: @phase })
 
-  if @phase is :mowing { @phase = :paused }
+  if @phase is :briefing | :mowing { @phase = :paused }
 }
 
 // Leaves the page that's showing.
@@ -93,11 +129,16 @@ pub fn App.carry_on(edit self) {
   claim if old @phase is :closed {
     @is_at_dawn()
   } else {
-    identical(self, App { ..old self, phase: :mowing })
+    identical(self, App { ..old self, phase: :mowing, notice: none, farm: @farm })
+      and identical(@farm.maze, old @farm.maze)
+      and if @route.is_empty() { identical(@farm, old @farm) }
   }
 
   match @phase {
-    :briefing | :mowing | :paused => @phase = :mowing
+    :briefing | :mowing | :paused => {
+      (@phase, @notice) = (:mowing, none)
+      if not @route.is_empty() { @farm.forget_turns() }
+    }
     :closed if not @is_won() => @restart_day()
     :closed => self = match @day.next() {
       some(next) => App { ..App.new(@seed, next), earlier_stars: @stars() }
@@ -112,7 +153,7 @@ pub fn App.restart_day(edit self) {
   self = App { ..App.new(@seed, @day), earlier_stars: @earlier_stars }
 }
 
-// Returns the visitor whose route is shown. Unless the player chose one who's still inside, it's
+// Returns the visitor whose walk is shown. Unless the player chose one who's still inside, it's
 // whoever is due out first and can still be delighted.
 pub fn App.watched(self) -> Int? {
   claim if result is some(place) { @is_inside(place) } else { @farm.maze.people().is_empty() }
@@ -151,7 +192,7 @@ spec fn App.due(self, place: Int) -> Int {
   visit.guest.arrival + visit.guest.wish
 }
 
-pub fn App.watched_route(self) -> Set<Spot> {
+pub fn App.watched_walk(self) -> Set<Spot> {
   index = @watched() else return Set()
   @forecasts.get(index)?.route else panic("everyone inside has a forecast")
 }

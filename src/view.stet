@@ -6,12 +6,13 @@ import ./grid { Heading }
 import ./pages
 import ./picture
 import ./roster
+import ./route
 import ./ticks
 import ./week
 
 const width = 80
 const height = 24
-const book_rows = 3
+const rows_under_map = 3
 
 // This runs again after every key or timer, so it changes the state only inside a handler.
 pub fn show(edit app: App) {
@@ -40,24 +41,49 @@ fn farm_screen(app: App) {
   ui.row(height: :fixed(picture.height), gap: 1, () => {
     ui.canvas(
       width: :fixed(picture.width),
-      (edit frame) => picture.draw(edit frame, app.farm, app.watched_route()),
+      (edit frame) => picture.draw(edit frame, app.farm, app.watched_walk()),
     )
     ui.canvas(width: :fixed(roster.width), (edit frame) => roster.draw(edit frame, app))
   })
 
   // The exit book's page has the entries and its own keys.
   if app.phase is :closed { return }
-  ui.column(height: :fixed(book_rows), padding: (1, 0), () => pages.latest_entries(app, book_rows))
+  lines = route_lines(app)
+  ui.column(height: :fixed(rows_under_map), padding: (1, 0), () => {
+    pages.latest_entries(app, rows_under_map - lines.size)
+    ui.spacer()
+    for line in lines { ui.label(line, style: Style { bold: true }) }
+  })
+
   help_line(app.phase)
 }
+
+fn route_lines(app: App) -> List<Text> {
+  var lines = List<Text>()
+  if not app.route.is_empty() {
+    lines.push("Route: {app.route.legs.with_noun("leg", "legs")}.")
+  }
+
+  if app.notice is some(notice) {
+    lines.push(match notice {
+      :refused(:fence) => "The fence is in the way."
+      :refused(:full) => "A route can't have more than {route.max_legs} legs."
+      :in_the_way(place) => "{name_of(app, place)} was in the way, so the mower turned aside."
+    })
+  }
+
+  lines
+}
+
+fn name_of(app: App, place: Int) -> Str { app.farm.maze.visits[place].guest.name }
 
 // A pause leaves the map in view, so that the player can plan.
 fn help_line(phase: Phase) {
   if phase is :paused {
-    help = " Paused   Space mow on   Tab watch another   r restart the day   q quit"
+    help = " Paused  Arrows draw  Bksp undo  c clear  Space go  Tab watch  r restart  q quit"
     ui.label(help.pad_end(width), style: Style { reverse: true })
   } else {
-    help = " Arrows, WASD or HJKL steer   Tab watch another   Space pause   q quit"
+    help = " Arrows, WASD or HJKL steer   Tab watch another   Space pause and plan   q quit"
     ui.label(help, style: Style { dim: true })
   }
 }
@@ -66,7 +92,7 @@ fn controls(edit app: App) {
   match app.phase {
     :mowing => {
       if ui.every("tick", ticks.length) { app.tick() }
-      read_steering(edit app)
+      if pressed_heading() is some(heading) { app.steer(heading) }
       if ui.is_pressed(:tab) { app.watch_next() }
 
       // Q is next to W and A, so a slip of the finger only pauses.
@@ -74,9 +100,13 @@ fn controls(edit app: App) {
     }
     :briefing => page(app.day.title, () => {
       pages.briefing(app)
+      if ui.is_pressed(:char(' '), help: "pause and plan") { app.pause() }
       page_keys(edit app, "start the mower")
     })
     :paused => {
+      if pressed_heading() is some(heading) { app.add_leg(heading) }
+      if ui.is_pressed(:backspace) { app.remove_leg() }
+      if is_letter_pressed('c') { app.clear_route() }
       if ui.is_pressed(:char(' ')) or ui.is_pressed(:enter) { app.carry_on() }
       if ui.is_pressed(:tab) { app.watch_next() }
       if is_letter_pressed('r') { app.restart_day() }
@@ -106,13 +136,13 @@ table steering_keys(heading: Heading) -> (Key, [Char; 2]) {
   :west  => (:left, ['a', 'h'])
 }
 
-fn read_steering(edit app: App) {
+fn pressed_heading() -> Heading? {
   for heading in Heading.all {
     (arrow, letters) = steering_keys(heading)
-    if ui.is_pressed(arrow) or letters.any(letter => is_letter_pressed(letter)) {
-      app.steer(heading)
-    }
+    if ui.is_pressed(arrow) or letters.any(letter => is_letter_pressed(letter)) { return heading }
   }
+
+  none
 }
 
 // A capital counts too, so that Caps Lock doesn't take the controls away.

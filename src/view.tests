@@ -31,8 +31,13 @@ test "each steering key plans the turn that README.md gives it" {
   var steered = copy player.app
   steered.steer(heading)
   expect steered != player.app
-  player.press(keys[each(0..3)])
+  key = keys[each(0..3)]
+  player.press(key)
   expect player.app == steered
+
+  // In a pause, it draws a leg that way.
+  player.press(" {key}")
+  expect player.app.route.steps.map(step => step.heading) == [heading, heading]
 }
 
 test "the W that the help line names steers as a capital too" {
@@ -116,7 +121,7 @@ test "a pause stops every clock" {
   player.press("w")
   player.wait(5s)
   expect player.screen().contains("Paused") and player.app.farm == before
-  player.press(" ")
+  player.press("c ")
   player.wait(1s)
   expect player.app.farm.maze.now == 60
 }
