@@ -2,6 +2,7 @@
 import ./farm { Farm }
 import ./forecast { Forecast }
 import ./grid { Heading, Spot }
+import ./preview { Preview }
 import ./route { Refusal, Route }
 import ./week { Day, count_within_wish }
 
@@ -22,6 +23,7 @@ pub type App {
   pub readonly farm: Farm,
   pub readonly forecasts: Map<Int, Forecast>,
   pub readonly route: Route = Route.new(),
+  pub readonly preview: Preview? = none,
   pub readonly notice: Notice? = none,
   chosen: Int? = none,
   earlier_stars: Int = 0,
@@ -53,28 +55,29 @@ pub fn App.stars(self) -> Int {
 }
 
 pub fn App.steer(edit self, heading: Heading) {
-  claim identical(self, App { ..old self, farm: @farm, route: @route })
+  claim identical(self, App { ..old self, farm: @farm, route: @route, preview: none })
   claim identical(@farm.maze, old @farm.maze)
 
   if @phase is not :mowing { return }
-  @route = Route.new()
+  (@route, @preview) = (Route.new(), none)
   @farm.steer(heading)
 }
 
 pub fn App.add_leg(edit self, heading: Heading) {
   if @phase is not :paused { return }
   @notice = @route.add_leg(@farm.mower, heading).map(refusal => Notice.refused(refusal))
+  @preview = preview.look_ahead(@farm, @route)
 }
 
 pub fn App.remove_leg(edit self) {
   if @phase is not :paused { return }
   @route.remove_leg()
-  @notice = none
+  (@preview, @notice) = (preview.look_ahead(@farm, @route), none)
 }
 
 pub fn App.clear_route(edit self) {
   if @phase is not :paused { return }
-  (@route, @notice) = (Route.new(), none)
+  (@route, @preview, @notice) = (Route.new(), none, none)
 }
 
 pub fn App.tick(edit self) {
@@ -90,6 +93,7 @@ pub fn App.tick(edit self) {
       forecasts: @forecasts,
       phase: @phase,
       route: @route,
+      preview: @preview,
       notice: @notice,
     })
   } else {
@@ -105,6 +109,7 @@ pub fn App.tick(edit self) {
   }
 
   @forecasts = forecast.look_ahead(@farm.maze)
+  @preview = preview.look_ahead(@farm, @route)
   if @farm.maze.is_over() { @phase = :closed }
 }
 
@@ -194,6 +199,7 @@ spec fn App.due(self, place: Int) -> Int {
 
 pub fn App.watched_walk(self) -> Set<Spot> {
   index = @watched() else return Set()
+  if @preview is some(ahead) { return ahead.walk(index) }
   @forecasts.get(index)?.route else panic("everyone inside has a forecast")
 }
 

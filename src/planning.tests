@@ -21,10 +21,12 @@ fn Player.now(self) -> Int { @app.farm.maze.now }
 
 fn Player.mower_at(self) -> (Int, Int) { (@app.farm.mower.at.x, @app.farm.mower.at.y) }
 
-// Resumes, and returns the tick on which the game stops by itself.
+// Resumes, and returns the tick on which the game stops by itself, just as the preview said.
 fn Player.drive(edit self) -> Int {
+  promised = @app.preview else panic("there's no route")
   @press(" ")
   while @app.phase is :mowing { @wait(100ms) }
+  expect @app.farm == promised.farm and @app.forecasts == promised.forecasts
   expect @app.route.is_empty() and not @shows("Route:")
   @now()
 }
@@ -34,25 +36,30 @@ test "Space on a briefing pauses, and a route pauses again at its last crossing"
   player.wait(1s)
   expect player.shows("Paused") and player.now() == 0
   player.press("{up}{up}{right}")
-  expect player.shows("Route: 3 legs")
+  expect player.shows("Route: 3 legs. It ends after 1.3s.")
   expect player.drive() == 13 and player.mower_at() == (15, 5) and player.shows("Paused")
 }
 
 test "the fence refuses a leg, and Backspace takes off the last one" {
   var player = after_pressing(" {up.repeat(5)}")
-  expect player.shows("Route: 4 legs") and player.shows("The fence is in the way.")
+  expect player.shows("Route: 4 legs. It ends after 1.7s.")
+    and player.shows("The fence is in the way.")
   var unshortened = copy player
   expect unshortened.drive() == 17 and unshortened.mower_at() == (13, 1)
   expect not unshortened.shows("fence")
 
   player.press(backspace)
-  expect player.shows("Route: 3 legs") and not player.shows("fence")
+  expect player.shows("Route: 3 legs. It ends after 1.3s.") and not player.shows("fence")
   expect player.drive() == 13 and player.mower_at() == (13, 3)
 }
 
 test "someone in the way ends the route, and is named" {
   var player = after_pressing(" {down.repeat(2)}{left.repeat(6)}")
-  expect player.shows("Route: 8 legs")
+  expect player.shows("Route: 8 legs. Ada will be in the way after 3.5s.")
+  var longer = copy player
+  longer.press("{up}{up}")
+  expect longer.shows("Route: 10 legs. Ada will be in the way after 3.5s.")
+
   expect player.drive() == 35 and player.mower_at() == (3, 13)
   expect player.app.farm.mower.behind == grid.Spot { x: 2, y: 13 }
   expect player.shows("Paused") and player.shows("Ada was in the way")
@@ -63,8 +70,9 @@ test "someone in the way ends the route, and is named" {
 test "steering on the way drops the route without a pause, and steers as usual" {
   var player = after_pressing(" {up}{up}{right} ")
   player.wait(200ms)
+  expect player.shows("Route: 3 legs. It ends after 1.1s.")
   player.press(left)
-  expect not player.shows("Route:")
+  expect not player.shows("Route:") and player.app.preview is none
   player.wait(300ms)
   expect player.mower_at() == (13, 7)
   player.wait(100ms)
@@ -98,6 +106,15 @@ test "a remembered turn outlasts a route that's rubbed out, but not one that's r
   expect player.now() == 2 and player.mower_at() == next
 }
 
+test "drawing and rubbing out leaves the game just as it was" {
+  var player = after_pressing("\r")
+  player.wait(4100ms)
+  player.press("{up}{left} ")
+  before = player.app
+  player.press("{down.repeat(9)}{left}{each("c", "C", backspace.repeat(10))}")
+  expect player.app == before
+}
+
 test "a restart drops the route" {
   expect after_pressing(" {up.repeat(5)}r").app == App.new(3, :monday)
 }
@@ -109,7 +126,8 @@ test "routes of 40 legs, one after another, last until the day closes" {
   full = player.app.route
   player.press(left)
   expect player.app.route == full
-  expect player.shows("Route: 40 legs") and player.shows("can't have more than 40 legs")
+  expect player.shows("Route: 40 legs. It ends after 16.1s.")
+  expect player.shows("can't have more than 40 legs")
 
   for pause in [161, 301, 461, 621, 781, 941] {
     expect player.drive() == pause and player.shows("Paused")
@@ -117,6 +135,7 @@ test "routes of 40 legs, one after another, last until the day closes" {
     player.press(shuttle)
   }
 
+  expect player.shows("Route: 40 legs. The day will close after 6.4s.")
   expect player.drive() == 1005 and player.shows("exit book") and player.shows("try again")
   book = player.app.farm.maze.book()
   expect book.map(entry => "{entry.guest.name} {entry.ticks} {entry.verdict()}").join(", ")

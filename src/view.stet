@@ -60,8 +60,15 @@ fn farm_screen(app: App) {
 
 fn route_lines(app: App) -> List<Text> {
   var lines = List<Text>()
-  if not app.route.is_empty() {
-    lines.push("Route: {app.route.legs.with_noun("leg", "legs")}.")
+  if app.preview is some(ahead) {
+    time = "{ticks.exact_seconds(ahead.farm.maze.now - app.farm.maze.now)}s"
+    end = match ahead.ending {
+      :arrived => "It ends after {time}."
+      :blocked(place) => "{name_of(app, place)} will be in the way after {time}."
+      :closed => "The day will close after {time}."
+    }
+
+    lines.push("Route: {app.route.legs.with_noun("leg", "legs")}. {end}")
   }
 
   if app.notice is some(notice) {
