@@ -232,9 +232,24 @@ pub fn Model.most_urgent(self) -> Int? {
   candidates.min_by(place => @people[place].guest.arrival + @people[place].guest.wish)
 }
 
-// Returns the cells that this visitor would stand on in the next 12 seconds, with no mower.
+// Returns the farm after each tick of the route, if nobody steers.
+pub fn Model.drive(self) -> List<Model> {
+  var future = copy self, moments = List<Model>()
+  future.resume()
+  while not future.legs.is_empty() {
+    future.tick()
+    moments.push(future)
+  }
+
+  moments
+}
+
+// Returns the cells that this visitor would stand on during any route, and then for 12 seconds with
+// no mower.
 pub fn Model.footsteps(self, place: Int) -> Set<Cell> {
-  var future = copy self, cells = Set<Cell>()
+  moments = @drive()
+  var future = copy (moments.last() else self)
+  var cells = Set.of(moments.filter_map(moment => moment.people[place].at))
   for _ in 0..120 {
     future.walk([])
     if future.people[place].at is some(cell) { _ = cells.add(cell) }

@@ -13,17 +13,17 @@ pub const width = 2 * grid.columns + 1  // The exit's sign hangs past the fence.
 pub const height = grid.rows
 
 // How a cell looks when it has at least `seconds_left` before the corn closes it. Each stage has
-// its own characters too, for terminals without color.
+// its own characters too, for terminals without color. None is a letter, since those are visitors.
 table Stage | seconds_left: Int | glyphs: Str | ink: u8 | ground: u8 {
   bare      | 25                | "  "        | 0       | 180
   sprouting | 10                | " ."        | 64      | 144
   knee_high | 4                 | ",,"        | 28      | 107
-  closing   | 0                 | "ii"        | 22      | 70
+  closing   | 0                 | ";;"        | 22      | 70
 }
 
 const fence_style = Style { color: :numbered(137), background: :numbered(58) }
 const thicket_style = Style { color: :numbered(233), background: :numbered(22) }
-const gate_style = Style { color: :numbered(16), background: :numbered(220), bold: true }
+pub const gate_style = Style { color: :numbered(16), background: :numbered(220), bold: true }
 const mower_style = Style { color: :numbered(231), background: :numbered(160), bold: true }
 const clippings_style = Style { color: :numbered(160), background: :numbered(180) }
 
@@ -36,14 +36,14 @@ fn put(edit frame: Frame, spot: Spot, glyphs: Str, style: Style) {
   frame.put(2 * spot.x, spot.y, glyphs, style)
 }
 
-// `route` is the cells to mark with footprints.
-pub fn draw(edit frame: Frame, farm: Farm, route: Set<Spot>) {
-  draw_field(edit frame, farm.maze.corn, route)
+// `walk` is the cells to mark with dots.
+pub fn draw(edit frame: Frame, farm: Farm, walk: Set<Spot>) {
+  draw_field(edit frame, farm.maze.corn, walk)
   draw_mower(edit frame, farm.mower, farm.maze.corn)
   for visit in farm.maze.visits { draw_visitor(edit frame, visit, farm.maze) }
 }
 
-fn draw_field(edit frame: Frame, corn: Field, route: Set<Spot>) {
+fn draw_field(edit frame: Frame, corn: Field, walk: Set<Spot>) {
   for spot in grid.all_spots() {
     if spot.is_fence() {
       put(edit frame, spot, fence_glyphs(spot), fence_style)
@@ -52,11 +52,14 @@ fn draw_field(edit frame: Frame, corn: Field, route: Set<Spot>) {
     } else if corn.is_open(spot) {
       stage = stage_at(corn, spot)
       style = Style { color: :numbered(stage.ink), background: :numbered(stage.ground) }
-      if route.has(spot) {
+      if walk.has(spot) {
         put(edit frame, spot, "• ", Style { ..style, color: :numbered(16) })
       } else {
         put(edit frame, spot, stage.glyphs, style)
       }
+    } else if walk.has(spot) {
+      // In a preview, they may walk where the mower has yet to cut.
+      put(edit frame, spot, "•Ψ", Style { color: :numbered(231), background: :numbered(22) })
     } else {
       put(edit frame, spot, "ΨΨ", Style { color: stalk_color(spot), background: :numbered(22) })
     }

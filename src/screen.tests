@@ -29,6 +29,20 @@ fn Game.steer(edit self, heading: Heading) {
   @plain.steer(heading)
 }
 
+// Pauses, draws these legs, and stays in the pause.
+fn Game.draw(edit self, headings: [Heading]) {
+  @player.app.pause()
+  for heading in headings {
+    @player.app.add_leg(heading)
+    _ = @plain.draw(heading)
+  }
+}
+
+fn Game.resume(edit self) {
+  @player.app.carry_on()
+  @plain.resume()
+}
+
 fn Game.watched(self) -> Int? {
   if @chosen is some(place) and @plain.inside().has(place) { place } else { @plain.most_urgent() }
 }
@@ -112,7 +126,7 @@ table mower_glyphs(step_x: Int, step_y: Int) -> Str {
 
 table corn_glyphs(ticks_left: Int) -> Str {
   0         => "ΨΨ"
-  1..=39    => "ii"
+  1..=39    => ";;"
   40..=99   => ",,"
   100..=249 => " ."
   else      => "  "
@@ -130,8 +144,10 @@ table ground_color(ticks_left: Int) -> Color {
 fn expected_glyphs(plain: Model, cell: Cell, route: Set<Cell>) -> Text {
   if cell.x % 2 == 0 and cell.y % 2 == 0 { return "▓▓" }
 
-  // Nothing is ever drawn over standing corn.
-  if plain.ticks_left(cell) == 0 and cell != plain.entrance { return corn_glyphs(0) }
+  // Nothing but a preview is ever drawn over standing corn.
+  if plain.ticks_left(cell) == 0 and cell != plain.entrance {
+    return if route.has(cell) and not plain.legs.is_empty() { "•Ψ" } else { corn_glyphs(0) }
+  }
 
   if plain.people.last_where(person => person.at == cell) is some(person) {
     is_shared = plain.people.count(other => other.at == cell) > 1
@@ -149,20 +165,59 @@ fn expected_glyphs(plain: Model, cell: Cell, route: Set<Cell>) -> Text {
   }
 }
 
+table arrow(step_x: Int, step_y: Int) -> Str {
+  0 | -1 => "↑"
+  1 | 0  => "→"
+  0 | 1  => "↓"
+  _ | _  => "←"
+}
+
+// Returns what a preview puts on the left and the right of a cell. `moments` is the farm after each
+// tick of the route.
+fn expected_marks(plain: Model, moments: [Model], cell: Cell) -> (Text?, Text?) {
+  end = moments.last() else return (none, none)
+  if plain.people.any(person => person.at == cell) { return (none, none) }
+
+  there = end.people.filter(person => person.at == cell)
+  letters = there.map(person => person.guest.name[..1].lower_ascii())
+  if cell == plain.mower.at {
+    if cell == end.mower.at { return (none, "@") }
+    return (none, if letters.size > 1 { "+" } else { letters.first() })
+  }
+
+  if letters.size > 2 { return (letters.last(), "+") }
+  if letters.size == 2 { return (letters[1], letters[0]) }
+  if cell == plain.entrance and letters.size == 1 { return (letters[0], " ") }
+  if cell == end.mower.at { return (none, "@") }
+  if not plain.route_cells().has(cell) { return (letters.first(), none) }
+
+  entering =
+    moments.first_where(moment => moment.mower.at == cell) else return (letters.first(), "×")
+
+  (letters.first(), arrow(entering.mower.facing.x, entering.mower.facing.y))
+}
+
+fn expect_true_cell(screen: Screen, plain: Model, moments: [Model], cell: Cell, route: Set<Cell>) {
+  beneath = expected_glyphs(plain, cell, route).char_list()
+  (left, right) = expected_marks(plain, moments, cell)
+  expect screen.glyphs(cell) == (left else "{beneath[0]}") + (right else "{beneath[1]}")
+}
+
 fn expect_true_map(screen: Screen, plain: Model, watched: Int?) {
+  moments = plain.drive()
   route = watched.map(place => plain.footsteps(place)) else Set()
   covered = plain.people.filter_map(person => person.at) + [plain.mower.at, plain.mower.behind()]
   for y in 1..18 {
     for x in 1..26 {
       cell = Cell { x, y }
-      expect screen.glyphs(cell) == expected_glyphs(plain, cell, route)
-      if not covered.has(cell) {
+      expect_true_cell(screen, plain, moments, cell, route)
+      if not covered.has(cell) and expected_marks(plain, moments, cell).0 is none {
         expect screen.style(y + 1, 2 * x).background == ground_color(plain.ticks_left(cell))
       }
     }
   }
 
-  expect screen.glyphs(plain.entrance) == expected_glyphs(plain, plain.entrance, route)
+  expect_true_cell(screen, plain, moments, plain.entrance, route)
   expect screen.text(plain.exit.y + 1, 52, 55) == "OUT"
 
   // Where people share a cell, the last to come in is drawn.
@@ -254,11 +309,34 @@ fn expect_true_heading(screen: Screen, plain: Model, day: Day, seed: Int) {
   expect screen.words(0) == "MOWING THE LIVING MAZE {day.title} {score} seed {seed}"
 }
 
+// Returns what's said of the route, or of whoever has just ended one.
+fn route_lines(plain: Model) -> List<Text> {
+  if plain.in_the_way is some(place) {
+    return ["{plain.people[place].guest.name} was in the way, so the mower turned aside."]
+  }
+
+  moments = plain.drive()
+  end = moments.last() else return []
+  what = if end.in_the_way is some(place) {
+    "{end.people[place].guest.name} will be in the way"
+  } else if end.is_over() {
+    "The day will close"
+  } else {
+    "It ends"
+  }
+
+  legs = if plain.legs.size == 1 { "1 leg" } else { "{plain.legs.size} legs" }
+  ["Route: {legs}. {what} after {moments.size / 10}.{moments.size % 10}s."]
+}
+
 fn Game.expect_true_screen(edit self) {
   screen = @look()
   expect_true_heading(screen, @plain, @player.app.day, @player.app.seed)
-  expect screen.book_lines(20, 23) == signers(@plain).last_items(3).map(person => book_line(person))
-  expect expect_colored_verdicts(screen, 20, 23) == min(signers(@plain).size, 3)
+  lines = route_lines(@plain)
+  for index, line in lines { expect screen.words(23 - lines.size + index) == line }
+  entries = signers(@plain).last_items(3 - lines.size)
+  expect screen.book_lines(20, 23) == entries.map(person => book_line(person))
+  expect expect_colored_verdicts(screen, 20, 23) == entries.size
   expect_true_map(screen, @plain, @watched())
   expect_true_list(screen, @plain, @watched())
 }
@@ -282,6 +360,55 @@ test "all day, the screen says what's true, whether or not the player uses Tab" 
     if uses_tab and rng.chance(0.01) { game.press_tab() }
     game.tick()
   }
+}
+
+// Returns legs that would fit on the route. Many head for someone, where the marks are crowded.
+fn random_legs(plain: Model, edit rng: random.Rng) -> List<Heading> {
+  var sketch = copy plain, legs = List<Heading>()
+  target = rng.choice(plain.people.filter_map(person => person.at)) else plain.entrance
+  for _ in 0..=rng.below(if rng.chance(0.2) { 60 } else { 12 }) {
+    tip = sketch.route_cells().last() else sketch.mower.at
+    across: Heading = if target.x < tip.x { :west } else { :east }
+    along: Heading = if target.y < tip.y { :north } else { :south }
+    heading = [across, along, Heading.all[rng.below(4)]][rng.below(3)]
+    if sketch.draw(heading) { legs.push(heading) }
+  }
+
+  legs
+}
+
+test "all day, paused or not, the screen previews each route truly" {
+  set_time_limit(120s)
+  day = each(Day.all)
+  var game = Game.new(day, Seed(Int(day))), rng = random.new(Int(day))
+  while not game.plain.is_over() {
+    if game.player.app.phase is :paused or game.plain.now == 0 or rng.chance(0.01) {
+      game.expect_true_screen()
+      game.resume()
+      game.draw(random_legs(game.plain, edit rng))
+      if rng.chance(0.3) { game.press_tab() }
+      game.expect_true_screen()
+      game.resume()
+    }
+
+    game.tick()
+    if game.plain.now % 37 == 0 and not game.plain.is_over() { game.expect_true_screen() }
+  }
+}
+
+test "the map shows who'll be in the way, and what won't be reached" {
+  var game = Game.new(:monday, 3)
+  game.draw([Heading.south, :south, :west, :west, :west, :west, :west, :west])
+  screen = game.look()
+  expect screen.glyphs(Cell { x: 1, y: 13 }) == "a×"
+  expect screen.glyphs(Cell { x: 2, y: 13 }).ends_with("←")
+  expect screen.glyphs(Cell { x: 3, y: 13 }).ends_with("@")
+}
+
+test "a route that ends where it began shows both the mower and its end" {
+  var game = Game.new(:monday, 3)
+  game.draw([Heading.west, :east])
+  expect game.look().glyphs(Cell { x: 13, y: 9 }) == "►@"
 }
 
 test "any day opens with a true screen" (day: Day, seed: Seed) {

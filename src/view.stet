@@ -3,6 +3,7 @@ import extra/term_ui as ui
 import extra/tui { Key, Style }
 import ./app { App, Phase }
 import ./grid { Heading }
+import ./marks
 import ./pages
 import ./picture
 import ./roster
@@ -39,10 +40,11 @@ fn farm_screen(app: App) {
   })
 
   ui.row(height: :fixed(picture.height), gap: 1, () => {
-    ui.canvas(
-      width: :fixed(picture.width),
-      (edit frame) => picture.draw(edit frame, app.farm, app.watched_walk()),
-    )
+    ui.canvas(width: :fixed(picture.width), (edit frame) => {
+      picture.draw(edit frame, app.farm, app.watched_walk())
+      if app.preview is some(ahead) { marks.draw(edit frame, app.farm, app.route, ahead) }
+    })
+
     ui.canvas(width: :fixed(roster.width), (edit frame) => roster.draw(edit frame, app))
   })
 

@@ -1,0 +1,59 @@
+// Draws a route and its preview on the map. Each mark takes half of a cell, so that the corn
+// beneath it, or a dot, still shows in the other half.
+import extra/tui { Frame, Style }
+import ./farm { Farm }
+import ./grid { Heading, Spot }
+import ./maze { Maze }
+import ./picture { verdict_color }
+import ./preview { Preview }
+import ./route { Route }
+
+const reached_style = Style { color: :numbered(160), background: :numbered(224), bold: true }
+const unreached_style = Style { color: :numbered(231), background: :numbered(240) }
+const end_style = Style { color: :numbered(160), background: :numbered(231), bold: true }
+
+table arrow(heading: Heading) -> Str {
+  :north => "↑"
+  :east  => "→"
+  :south => "↓"
+  :west  => "←"
+}
+
+pub fn draw(edit frame: Frame, farm: Farm, route: Route, preview: Preview) {
+  // The first steps are drawn last, so a cell that's crossed twice shows the first time.
+  people = farm.maze.people()
+  for index, step in reverse route.steps {
+    if step.to == farm.mower.at or people.has(step.to) { continue }
+    if index < preview.steps_taken {
+      put_right(edit frame, step.to, arrow(step.heading), reached_style)
+    } else {
+      put_right(edit frame, step.to, "×", unreached_style)
+    }
+  }
+
+  end = preview.farm.mower.at
+  if not people.has(end) { put_right(edit frame, end, "@", end_style) }
+  for spot in Set.of(preview.farm.maze.people()) {
+    if not people.has(spot) {
+      draw_letters(edit frame, spot, preview.farm.maze, spot == farm.mower.at)
+    }
+  }
+}
+
+fn put_right(edit frame: Frame, spot: Spot, glyph: Str, style: Style) {
+  frame.put(2 * spot.x + 1, spot.y, glyph, style)
+}
+
+// Marks who will be on this cell in the `later` maze, with the last one in first.
+fn draw_letters(edit frame: Frame, spot: Spot, later: Maze, has_mower: Bool) {
+  guests = later.visits.filter(visit => visit.spot() == spot).map(visit => visit.guest).reversed()
+  room = if has_mower { 1 } else { 2 }
+  if spot == later.corn.gates.entrance { put_right(edit frame, spot, " ", picture.gate_style) }
+  for index, guest in guests.first_items(room) {
+    stands_for_several = index == room - 1 and guests.size > room
+    glyph = if stands_for_several { "+" } else { guest.name[..1].lower_ascii() }
+    color = verdict_color(guest.verdict(later.now - guest.arrival))
+    style = Style { color, background: :numbered(16), bold: true }
+    frame.put(2 * spot.x + 2 - room + index, spot.y, glyph, style)
+  }
+}
