@@ -51,5 +51,5 @@
 - While there's a route, paused or not, the screen shows how it will end if nobody steers. A line gives its legs, the time until the end in seconds and tenths, and who'll be in the way. That line, and a message, each take a row from the last entries of the book.
 - The map stays in the present. It marks the route's remaining cells, those that won't be reached, where the mower will be, and with a small letter where each visitor will be. A cell that the route crosses twice counts as reached if it's reached once.
 - A cell shows its small letters first, then the route's mark, then a dot, as far as they fit. A `+` stands for two or more letters that don't. Nothing is drawn over a visitor. The mower keeps half of its cell, and lends the other half to a small letter or to the mark for where it will be.
-- In a preview the list keeps its present clocks. It gives each guest who'll have come in the forecast that they'll have at the end, or their exact time, verdict and stars if they'll be out.
-- In a preview the dots are the watched visitor's walk during the route, and for 12 forecast seconds after it.
+- In a preview the list keeps its present clocks. It gives each guest who'll have come in the forecast that they'll have at the end, or their exact time, verdict and stars if they'll be out. Those take the place of the bar.
+- In a preview the dots are the watched visitor's walk during the route, and for 12 forecast seconds after it. They may be on corn that the route will cut. The mower's clippings hide a dot, with or without a route.

@@ -136,6 +136,7 @@ test "routes of 40 legs, one after another, last until the day closes" {
   }
 
   expect player.shows("Route: 40 legs. The day will close after 6.4s.")
+  expect player.shows("►Cleo left wall   41/30s") and player.shows("  47.5s stranded")
   expect player.drive() == 1005 and player.shows("exit book") and player.shows("try again")
   book = player.app.farm.maze.book()
   expect book.map(entry => "{entry.guest.name} {entry.ticks} {entry.verdict()}").join(", ")

@@ -9,38 +9,89 @@ pub const width = 24
 const bar_width = 9
 const faint = Style { dim: true }
 
+// What the list expects of a guest: a forecast, or the line that they'll have in the book by the
+// end of the route.
+type Outlook = forecast(Entry) | out(Entry)
+
 pub fn draw(edit frame: Frame, app: App) {
+  if app.preview is not none {
+    frame.put(1, 0, "PREVIEW: at route's end", Style { bold: true, reverse: true })
+  }
+
   maze = app.farm.maze
   spacing = if 3 * maze.visits.size <= picture.height { 3 } else { 2 }
   for index, visit in maze.visits {
     (guest, row) = (visit.guest, 1 + index * spacing)
-    if app.forecasts.get(index) is some(forecast) {
+    if outlook_for(app, index) is some(outlook) {
       if app.watched() == index { frame.put(0, row, "►", Style { bold: true }) }
-      draw_inside(edit frame, row, maze.now - guest.arrival, forecast.entry)
+      if visit.stage is :expected {
+        draw_arriving(edit frame, row, guest, maze.now)
+      } else {
+        draw_inside(
+          edit frame,
+          row,
+          guest,
+          maze.now - guest.arrival,
+          has_bar: outlook is :forecast(_),
+        )
+      }
+
+      draw_outlook(edit frame, row + 1, outlook)
     } else {
-      frame.put(1, row, "{guest.name.pad_end(4)} {guest.habit.title}", faint)
+      draw_outside(edit frame, row, guest)
       if visit.entry() is some(entry) {
         frame.put(1, row + 1, "{entry.verdict().name} {stars(entry)}", verdict_style(entry))
       } else {
-        wait = ticks.seconds_up(guest.arrival - maze.now)
-        frame.put(1, row + 1, "wants {ticks.seconds(guest.wish)}s, in {wait}s", faint)
+        frame.put(1, row + 1, "wants {ticks.seconds(guest.wish)}s, {wait(guest, maze.now)}", faint)
       }
     }
   }
 }
 
-// `outlook` is what the book would say if nothing more were mown.
-fn draw_inside(edit frame: Frame, row: Int, ticks_inside: Size, outlook: Entry) {
-  guest = outlook.guest
+// Returns none for a guest who has gone, or who won't be in before any route ends.
+fn outlook_for(app: App, index: Int) -> Outlook? {
+  if app.farm.maze.visits[index].entry() is not none { return none }
+  ahead = app.preview else return :forecast(try app.forecasts.get(index)?.entry)
+  if ahead.farm.maze.visits[index].entry() is some(entry) { return :out(entry) }
+  :forecast(try ahead.forecasts.get(index)?.entry)
+}
+
+fn wait(guest: Guest, now: Size) -> Text { "in {ticks.seconds_up(guest.arrival - now)}s" }
+
+fn draw_outside(edit frame: Frame, row: Int, guest: Guest) {
+  frame.put(1, row, "{guest.name.pad_end(4)} {guest.habit.title}", faint)
+}
+
+fn draw_arriving(edit frame: Frame, row: Int, guest: Guest, now: Size) {
+  draw_outside(edit frame, row, guest)
+  put_at_end(edit frame, row, clock(guest, 0), faint)
+  frame.put(1, row + 1, wait(guest, now), faint)
+}
+
+fn draw_inside(edit frame: Frame, row: Int, guest: Guest, ticks_inside: Size, has_bar: Bool) {
   frame.put(1, row, guest.name.pad_end(4), picture.visitor_style(guest, ticks_inside))
   frame.put(6, row, guest.habit.title, Style {})
-  clock = "{ticks.seconds(ticks_inside)}/{ticks.seconds(guest.wish)}s"
-  frame.put(width - clock.size, row, clock, Style { bold: true })
+  put_at_end(edit frame, row, clock(guest, ticks_inside), Style { bold: true })
+  if has_bar { draw_bar(edit frame, row + 1, guest, ticks_inside) }
+}
 
-  draw_bar(edit frame, row + 1, guest, ticks_inside)
-  way_out = if outlook.was_fetched { "no way out" } else { "out at {ticks.seconds(outlook.ticks)}" }
-  label = "{way_out} {face(outlook.verdict())}"
-  frame.put(width - label.size, row + 1, label, verdict_style(outlook))
+fn clock(guest: Guest, ticks_inside: Size) -> Text {
+  "{ticks.seconds(ticks_inside)}/{ticks.seconds(guest.wish)}s"
+}
+
+fn draw_outlook(edit frame: Frame, row: Int, outlook: Outlook) {
+  (entry, label) = match outlook {
+    :forecast(entry) if entry.was_fetched => (entry, "no way out {face(entry.verdict())}")
+    :forecast(entry) => (entry, "out at {ticks.seconds(entry.ticks)} {face(entry.verdict())}")
+    :out(entry) =>
+      (entry, "{ticks.exact_seconds(entry.ticks)}s {entry.verdict().name} {stars(entry)}")
+  }
+
+  put_at_end(edit frame, row, label.trim(), verdict_style(entry))
+}
+
+fn put_at_end(edit frame: Frame, row: Int, text: Str, style: Style) {
+  frame.put(width - text.size, row, text, style)
 }
 
 // The bar ends where the guest's delight does, and the part that would delight them is doubled.

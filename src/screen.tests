@@ -231,7 +231,10 @@ fn expect_true_map(screen: Screen, plain: Model, watched: Int?) {
 const list_column = 56
 
 fn expect_true_list(screen: Screen, plain: Model, watched: Int?) {
-  outlook = plain.outlook()
+  later = plain.drive().last() else plain
+  outlook = later.outlook()
+  expect screen.words(1, list_column)
+    == if plain.legs.is_empty() { "" } else { "PREVIEW: at route's end" }
   for place, person in plain.people {
     row = 2 + place * (if plain.people.size <= 6 { 3 } else { 2 })
     (upper, lower) = (screen.words(row, list_column), screen.words(row + 1, list_column))
@@ -239,17 +242,26 @@ fn expect_true_list(screen: Screen, plain: Model, watched: Int?) {
     if person.has_gone {
       expect upper == who and lower == "{person.verdict()} {"*".repeat(person.stars())}".trim()
       expect verdict_shown(screen.style(row + 1, list_column + 1).color) == person.verdict()
-    } else if person.at is none {
-      wait = (person.guest.arrival - plain.now + 9) / 10
+      continue
+    }
+
+    wait = (person.guest.arrival - plain.now + 9) / 10
+    if person.guest.arrival > later.now {
       expect upper == who and lower == "wants {wish}s, in {wait}s"
+      continue
+    }
+
+    (end, is_out) = (outlook[place], later.people[place].has_gone)
+    exact = "{end.ticks / 10}.{end.ticks % 10}s {end.verdict()} {"*".repeat(end.stars())}"
+    label = if is_out { exact.trim() } else { forecast_text(end) }
+    expect verdict_shown(screen.style(row + 1, 79).color) == end.verdict()
+    if person.at is none {
+      expect upper == "{who} 0/{wish}s" and lower == "in {wait}s {label}"
     } else {
       expect upper == "{if watched == place { "►" } else { "" }}{who} {person.ticks / 10}/{wish}s"
       expect verdict_shown(screen.style(row, list_column + 1).background) == person.verdict()
-      expect_true_bar(screen, row + 1, person)
-
-      end = outlook[place]
-      expect screen.words(row + 1, list_column + 10) == forecast_text(end)
-      expect verdict_shown(screen.style(row + 1, 79).color) == end.verdict()
+      if not is_out { expect_true_bar(screen, row + 1, person) }
+      expect screen.words(row + 1, list_column + (if is_out { 0 } else { 10 })) == label
     }
   }
 }
@@ -394,6 +406,26 @@ test "all day, paused or not, the screen previews each route truly" {
     game.tick()
     if game.plain.now % 37 == 0 and not game.plain.is_over() { game.expect_true_screen() }
   }
+}
+
+test "a guest who isn't in yet has a preview, and it comes true" {
+  var game = Game.new(:monday, 2)
+  game.draw([Heading.east, :east, :east, :east, :east, :south, :south])
+  expect game.look().words(22) == "Route: 7 legs. It ends after 3.1s."
+  expect game.look().words(3, list_column) == "in 3s no way out :("
+
+  game.draw([Heading.east])
+  expect game.look().words(22) == "Route: 8 legs. It ends after 3.6s."
+  expect game.look().words(3, list_column) == "in 3s out at 32 :)"
+  expect game.look().glyphs(Cell { x: 1, y: 1 }).starts_with("a")
+
+  game.resume()
+  while game.player.app.phase is :mowing { game.tick() }
+  screen = game.look()
+  expect game.player.app.farm.maze.now == 36 and screen.words(23).starts_with("Paused")
+  expect screen.glyphs(Cell { x: 25, y: 13 }) == "►►"
+  expect screen.glyphs(Cell { x: 1, y: 1 }).contains("A")
+  expect screen.words(3, list_column + 10) == "out at 32 :)"
 }
 
 test "the map shows who'll be in the way, and what won't be reached" {
