@@ -11,24 +11,28 @@ import ./week
 const bold = Style { bold: true }
 const faint = Style { dim: true }
 
+// On Saturday, this takes every row between the heading and the help line.
 pub fn briefing(app: App) {
   day = app.day
-  ui.text(
-    "Your mower can't stop, and the corn grows back unless feet keep it down. "
-      + "Keep each visitor lost for as long as they paid for, and then mow them a way OUT. "
-      + "Anyone who sees the exit walks straight to it."
-  )
   ui.styled_text([
     Run {
-      text: "Their color says how they'd leave now, and the face in a forecast how they'd leave then: ",
+      text: "Your mower can't stop, and the corn grows back unless feet keep it down. "
+        + "Keep each visitor lost for as long as they paid for, and then mow them a way OUT. "
+        + "Anyone who sees the exit walks straight to it. The dots show where one of them will walk. "
+        + "Their color says how they'd leave now, and a face grades their forecast: ",
     },
     verdict_run(:bored),
     Run { text: ", " },
     verdict_run(:delighted),
     Run { text: " or " },
     verdict_run(:stranded),
-    Run { text: " The dots on the map show where one of them will walk." },
   ])
+
+  ui.text(
+    "In a pause, each steering key adds a leg to a route. Backspace takes one off, and c clears it. "
+      + "The map previews it: → your way, × not reached, @ where you'll end, "
+      + "and a small letter where each visitor will be."
+  )
 
   ui.column(() => {
     for habit in day.habits() {

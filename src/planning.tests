@@ -2,6 +2,7 @@
 import ./app { App, Seed }
 import ./player { Player }
 import ./grid
+import ./week
 
 const up = "\x1b[A"
 const down = "\x1b[B"
@@ -48,7 +49,7 @@ test "the fence refuses a leg, and Backspace takes off the last one" {
   expect unshortened.drive() == 17 and unshortened.mower_at() == (13, 1)
   expect not unshortened.shows("fence")
 
-  player.press(backspace)
+  player.press(each(backspace, "\x08"))
   expect player.shows("Route: 3 legs. It ends after 1.3s.") and not player.shows("fence")
   expect player.drive() == 13 and player.mower_at() == (13, 3)
 }
@@ -141,4 +142,22 @@ test "routes of 40 legs, one after another, last until the day closes" {
   book = player.app.farm.maze.book()
   expect book.map(entry => "{entry.guest.name} {entry.ticks} {entry.verdict()}").join(", ")
     == "Bram 475 stranded, Ada 850 stranded, Cleo 475 stranded"
+}
+
+test "each briefing, and the help line in a pause, explain the keys" {
+  var player = Player.at_briefing(each(week.Day.all))
+  briefing = player.screen().replace("│", " ").words().list().join(" ")
+  for words in [
+    "steering key adds a leg",
+    "Backspace takes one off",
+    "c clears it",
+    "pause and plan",
+  ] {
+    expect briefing.contains(words)
+  }
+
+  expect briefing.starts_with("MOWING THE LIVING MAZE") and briefing.ends_with("q quit")
+  player.press(" ")
+  expect player.screen().lines()[23]
+    == " Paused  Arrows draw  Bksp undo  c clear  Space go  Tab watch  r restart  q quit"
 }

@@ -107,29 +107,36 @@ fn controls(edit app: App) {
       // Q is next to W and A, so a slip of the finger only pauses.
       if ui.is_pressed(:char(' ')) or is_letter_pressed('q') { app.pause() }
     }
-    :briefing => page(app.day.title, () => {
+    :briefing => page(app.day.title, margin: 0, () => {
       pages.briefing(app)
       if ui.is_pressed(:char(' '), help: "pause and plan") { app.pause() }
       page_keys(edit app, "start the mower")
     })
     :paused => {
       if pressed_heading() is some(heading) { app.add_leg(heading) }
-      if ui.is_pressed(:backspace) { app.remove_leg() }
+
+      // Some terminals send Ctrl-H for Backspace.
+      if ui.is_pressed(:backspace) or ui.is_pressed(:char('h'), mods: :ctrl) { app.remove_leg() }
       if is_letter_pressed('c') { app.clear_route() }
       if ui.is_pressed(:char(' ')) or ui.is_pressed(:enter) { app.carry_on() }
       if ui.is_pressed(:tab) { app.watch_next() }
       if is_letter_pressed('r') { app.restart_day() }
       if is_letter_pressed('q') { ui.quit() }
     }
-    :closed => page("{app.day.title}'s exit book", () => {
+    :closed => page("{app.day.title}'s exit book", margin: 1, () => {
       pages.exit_book(app)
       page_keys(edit app, if app.is_won() { "go on" } else { "try again" })
     })
   }
 }
 
-fn page(title: Str, children: fn()) {
-  ui.dialog(title, title, width: :fixed(width), () => ui.column(gap: 1, padding: (2, 1), children))
+fn page(title: Str, margin: Size, children: fn()) {
+  ui.dialog(
+    title,
+    title,
+    width: :fixed(width),
+    () => ui.column(gap: 1, padding: (2, margin), children),
+  )
 }
 
 fn page_keys(edit app: App, enter_help: Str) {
