@@ -35,6 +35,13 @@ pub type App {
   // The forecasts are never out of date.
   claim identical(@forecasts, forecast.look_ahead(@farm.maze))
 
+  // A route leads on from the mower, and its preview is never out of date either.
+  claim @route.leaves_from(@farm.mower.at)
+  claim if @phase is :briefing | :closed { @route.is_empty() }
+  claim @notice is none or @phase is :paused
+  claim (@preview is none) == @route.is_empty()
+  claim identical(@preview, preview.look_ahead(@farm, @route))
+
 // Whether this is the briefing, with the maze and guests that its seed and day always give.
 spec fn App.is_at_dawn(self) -> Bool {
   @phase is :briefing and identical(@farm, Farm.new(@seed, @day))
@@ -55,27 +62,44 @@ pub fn App.stars(self) -> Int {
 }
 
 pub fn App.steer(edit self, heading: Heading) {
-  claim identical(self, App { ..old self, farm: @farm, route: @route, preview: none })
+  claim identical(self, App { ..old self, farm: @farm, route: @route, preview: @preview })
   claim identical(@farm.maze, old @farm.maze)
+  claim if @phase is :mowing { @route.is_empty() } else { identical(self, old self) }
 
   if @phase is not :mowing { return }
   (@route, @preview) = (Route.new(), none)
   @farm.steer(heading)
 }
 
+// Whether nothing differs but the route, and what's said about it.
+spec fn App.is_redrawn(self, before: App) -> Bool {
+  identical(@farm, before.farm)
+    and identical(@forecasts, before.forecasts)
+    and (@seed, @day, @phase) == (before.seed, before.day, before.phase)
+    and (@chosen, @earlier_stars) == (before.chosen, before.earlier_stars)
+}
+
 pub fn App.add_leg(edit self, heading: Heading) {
+  claim @is_redrawn(old self)
+
   if @phase is not :paused { return }
   @notice = @route.add_leg(@farm.mower, heading).map(refusal => Notice.refused(refusal))
   @preview = preview.look_ahead(@farm, @route)
 }
 
 pub fn App.remove_leg(edit self) {
+  claim @is_redrawn(old self)
+  claim if @phase is :paused { @route.legs == max(old @route.legs - 1, 0) }
+
   if @phase is not :paused { return }
   @route.remove_leg()
   (@preview, @notice) = (preview.look_ahead(@farm, @route), none)
 }
 
 pub fn App.clear_route(edit self) {
+  claim @is_redrawn(old self)
+  claim if @phase is :paused { @route.is_empty() }
+
   if @phase is not :paused { return }
   (@route, @preview, @notice) = (Route.new(), none, none)
 }
@@ -100,17 +124,56 @@ pub fn App.tick(edit self) {
     identical(self, old self)
   }
 
+  // A route goes on toward the same end, or comes to it. Without one, nothing pauses the game.
+  claim if old @phase is :mowing {
+    if old @preview is some(shown) {
+      @is_bound_for(shown) or @has_ended_as(shown)
+    } else {
+      @phase is not :paused and @route.is_empty()
+    }
+  }
+
   if @phase is not :mowing { return }
+  spec promised = preview.outcome(@farm, @route)
+  prove if @preview is some(shown) {
+    identical(promised, some((shown.farm, shown.ending)))
+      and identical(shown.forecasts, forecast.look_ahead(shown.farm.maze))
+  }
+
   if @route.is_empty() {
     @farm.tick()
   } else if @route.follow(edit @farm) is some(ending) {
+    prove identical(promised, some((@farm, ending)))
     (@route, @phase) = (Route.new(), :paused)
     if ending is :blocked(place) { @notice = :in_the_way(place) }
+  } else {
+    prove identical(promised, preview.outcome(@farm, @route))
   }
 
   @forecasts = forecast.look_ahead(@farm.maze)
   @preview = preview.look_ahead(@farm, @route)
   if @farm.maze.is_over() { @phase = :closed }
+}
+
+// Whether the mower is on its way, and the preview still shows this end.
+pub spec fn App.is_bound_for(self, shown: Preview) -> Bool {
+  @phase is :mowing
+    and @preview is some(latest)
+    and latest.ending == shown.ending
+    and identical(latest.farm, shown.farm)
+    and identical(latest.forecasts, shown.forecasts)
+}
+
+// Whether the game has stopped just where this preview said, and for the same reason.
+pub spec fn App.has_ended_as(self, shown: Preview) -> Bool {
+  identical(@farm, shown.farm)
+    and identical(@forecasts, shown.forecasts)
+    and @route.is_empty()
+    and match shown.ending {
+      :arrived => @phase is :paused and @notice is none
+      :blocked(place) => @phase is :paused and @notice == :in_the_way(place)
+      :closed => @phase is :closed
+    }
 }
 
 pub fn App.pause(edit self) {
@@ -134,15 +197,20 @@ pub fn App.carry_on(edit self) {
   claim if old @phase is :closed {
     @is_at_dawn()
   } else {
-    identical(self, App { ..old self, phase: :mowing, notice: none, farm: @farm })
-      and identical(@farm.maze, old @farm.maze)
-      and if @route.is_empty() { identical(@farm, old @farm) }
+    identical(self, App {
+      ..old self,
+      phase: :mowing,
+      notice: none,
+      farm: @farm,
+      preview: @preview,
+    }) and identical(@farm, if @route.is_empty() { old @farm } else { (old @farm).without_turns() })
   }
 
   match @phase {
     :briefing | :mowing | :paused => {
       (@phase, @notice) = (:mowing, none)
       if not @route.is_empty() { @farm.forget_turns() }
+      @preview = preview.look_ahead(@farm, @route)
     }
     :closed if not @is_won() => @restart_day()
     :closed => self = match @day.next() {

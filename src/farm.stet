@@ -35,6 +35,12 @@ pub fn Farm.steer(edit self, heading: Heading) {
 
 pub fn Farm.forget_turns(edit self) { @mower.forget_turns() }
 
+// Claims use this, since they can't make a call that edits.
+pub fn Farm.without_turns(take self) -> Farm {
+  @forget_turns()
+  self
+}
+
 pub fn Farm.tick(edit self) {
   // A cell is a tick closer to closing unless the mower or a visitor is on it.
   claim every spot: Spot {

@@ -2,7 +2,7 @@
 // eyes. Visitors know nothing of it.
 import ./book { Entry }
 import ./grid { Spot }
-import ./maze { Maze }
+import ./maze { Maze, last_tick }
 import ./ticks
 
 // How far ahead a route is traced.
@@ -20,8 +20,7 @@ pub fn look_ahead(maze: Maze) -> Map<Int, Forecast> {
   while inside.any(index => future.visits[index].entry() is none) {
     invariant future.visits.size == maze.visits.size
 
-    // No Arrival is later than tick 6000, and no Wish has a time limit over 1600.
-    decreases 6000 + 1600 - future.now
+    decreases last_tick - future.now
 
     future.tick([])
     if future.now - maze.now > route_ticks { continue }

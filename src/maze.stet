@@ -4,6 +4,9 @@ import ./field { Field, mown_ticks }
 import ./grid { Spot }
 import ./visit { Visit }
 
+// No Arrival is later than tick 6000, and no Wish has a time limit over 1600.
+pub const last_tick = 6000 + 1600
+
 // There's one visit for each of the day's guests, and it keeps its place in the list all day.
 pub type Maze {
   pub readonly corn: Field,
@@ -88,6 +91,7 @@ pub fn Maze.book(self) -> List<Entry> {
 
 pub fn Maze.is_over(self) -> Bool {
   claim result == (@book().size == @visits.size)
+  claim result or @now < last_tick
 
   @visits.all(visit => visit.stage is :gone(_, _))
 }

@@ -43,7 +43,11 @@ pub fn Mower.steer(edit self, heading: Heading) {
   @planned.push(heading)
 }
 
-pub fn Mower.forget_turns(edit self) { @planned.clear() }
+pub fn Mower.forget_turns(edit self) {
+  claim identical(self, Mower { ..old self, planned: [] })
+
+  @planned.clear()
+}
 
 // Returns the crossing that it's on, or else the one that it's heading for.
 pub fn Mower.next_crossing(self) -> Spot {

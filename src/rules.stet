@@ -1,7 +1,9 @@
 // Proofs of the rules in NOTES.md that compare two farms or span many ticks. Nothing calls these.
-// Each is about the real Farm.tick, from any state that a farm can be in.
+// Each is about the real Farm.tick or App.tick, from any state that a farm or a game can be in.
+import ./app { App }
 import ./farm { Farm }
 import ./grid { Heading, Spot, Turn }
+import ./preview
 import ./sight { Scene }
 import ./visit { Visit, Walker }
 
@@ -84,6 +86,41 @@ pub proof fn exit_lets_people_out(farm: Farm, place: Size, walker: Walker, headi
   prove every way in ways {
     if way.shows_exit { walker.facing.after(way.turn) == heading }
   }
+}
+
+// Rule 7. If the player resumes and doesn't steer, the game runs until just the tick that the
+// preview shows, and stops there with the same farm and forecasts, and for the same reason.
+pub fn preview_comes_true(take app: App) -> ProofOnly<Bool> {
+  claim result
+
+  shown = copy app.preview else return proof_only(app.route.is_empty())
+  proof preview.turns_are_ignored(app.farm, app.route)
+  app.carry_on()
+  while app.phase is :mowing {
+    invariant app.is_bound_for(shown) or app.has_ended_as(shown)
+
+    app.tick()
+  }
+
+  proof_only(app.has_ended_as(shown))
+}
+
+// Rule 8. Whatever is drawn and taken off, once the route is cleared the day resumes just as it
+// would have. In `keys`, none is Backspace.
+pub fn rubbing_out_changes_nothing(take app: App, keys: [Heading?]) -> Bool {
+  claim result
+
+  if app.phase is not :paused { return true }
+  before = app.farm
+  for key in keys {
+    invariant app.phase is :paused and identical(app.farm, before)
+
+    if key is some(heading) { app.add_leg(heading) } else { app.remove_leg() }
+  }
+
+  if not app.route.is_empty() { app.clear_route() }
+  app.carry_on()
+  app.farm == before and app.route.is_empty()
 }
 
 fn ticked(take farm: Farm) -> Farm {
