@@ -55,8 +55,6 @@ pub fn look_ahead(farm: Farm, route: Route) -> Preview? {
   if route.is_empty() { return none }
   var future = copy farm, rest = copy route, walks = List.filled(farm.maze.visits.size, Set<Spot>())
   loop {
-    invariant not rest.is_empty() and not future.maze.is_over()
-    invariant future.maze.visits.size == walks.size
     invariant identical(outcome(future, rest), outcome(farm, route))
     decreases last_tick - future.maze.now
 

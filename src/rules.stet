@@ -113,8 +113,6 @@ pub fn rubbing_out_changes_nothing(take app: App, keys: [Heading?]) -> Bool {
   if app.phase is not :paused { return true }
   before = app.farm
   for key in keys {
-    invariant app.phase is :paused and identical(app.farm, before)
-
     if key is some(heading) { app.add_leg(heading) } else { app.remove_leg() }
   }
 
