@@ -67,6 +67,12 @@ pub fn Mower.drive(edit self, corn: Field, people: [Spot]) {
     @at != old @at and (old @at).next(@heading) == @at
   }
 
+  // It goes the way that it was asked to, if there's a lane there and nobody on it.
+  claim if old @ticks_to_move == 1
+      and (old @at).next((old @planned).first() else old @heading) is some(to) {
+    if to.is_lane() and not people.has(to) { @at == to }
+  }
+
   if @ticks_to_move > 1 {
     @ticks_to_move -= 1
     return
