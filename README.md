@@ -10,25 +10,39 @@ It needs 80 columns by 24 rows, and looks best in 256 colors. It saves nothing.
 
 | Key | What it does |
 |-|-|
-| Arrows, WASD or HJKL | Turn at the next crossing, or turn back now |
-| Tab | Show another visitor's route |
-| Space | Pause. From there, `r` restarts the day |
+| Arrows, WASD or HJKL | Turn at the next crossing, or turn back now. In a pause, add a leg to the route |
+| Backspace, `c` | In a pause, take off the last leg, or clear the route |
+| Tab | Show another visitor's walk |
+| Space | Pause, even from a briefing, or resume. In a pause, `r` restarts the day |
 | Enter | Leave a briefing or the exit book |
 | `q` | Quit. While you're mowing, the first press only pauses |
 
 Letters work in either case.
 
 ## How to play
-- A mown cell closes after 40 seconds, and a trodden one after 15. It turns greener as it goes.
-- A visitor is a letter. They're blue while getting out would leave them **bored**, yellow while they'd be **delighted**, and pink once they're **stranded**. Delight is a visit within a quarter of their wish, and earns up to three stars.
+- A mown cell closes after 40 seconds, and a trodden one after 15. It turns greener as it goes. You can cut `ΨΨ`, but never `▓▓`.
+- A visitor is a letter, with a `+` if others share their cell. They're blue while getting out would leave them **bored**, yellow while they'd be **delighted**, and pink once they're **stranded**. Delight is a visit within a quarter of their wish, and earns up to three stars.
 - Each has a habit: left wall, right wall, chaser, strider, loner or explorer. The briefing explains them. Anyone who can see the exit down a straight lane heads for it.
-- The list beside the map has each visitor's clock, and when they'd get out if the mower vanished now. Watch it change as you cut.
+- The list beside the map has each visitor's clock, and when they'd get out if the mower vanished now. A face says whether that would leave them bored `:|`, delighted `:)` or stranded `:(`. Watch it change as you cut.
 - Delight the day's quota to go on, from Monday to Saturday. Each day brings a new habit.
 
 Let the corn pen in someone who's early. People won't pass the mower, so you can also guard a lane with it.
 
+## Planning a route
+Pause, and draw up to 40 legs, each to the next crossing. Resume, and the mower drives them. The game pauses again when it arrives, or when someone is in its way. Steer to take over sooner.
+
+While there's a route, the screen previews how it will end. The line under the map says when, and who'll be in the way. The list gives the forecast that each guest will have then, or their line in the book if they'll be out. The map stays in the present, with these marks:
+
+| Mark | What it means |
+|-|-|
+| `↑` `→` `↓` `←` | The rest of the route |
+| `×` | A part that won't be reached |
+| `@` | Where the mower will be |
+| `a`, `b`, … | Where each visitor will be. `+` stands for several |
+| `•` | The watched visitor's walk during the route, and for 12 seconds after it |
+
 ## What's proved
-These hold for any maze, guests and keys. They count in ticks, and stop short of the screen and the real clock.
+These hold for any maze, guests, keys and routes. They count in ticks, and stop short of the screen and the real clock.
 
 - Corn never closes on a visitor or on the mower. A cell that nobody is on for 600 ticks is corn at the end of them, unless it's a gate.
 - Within any three ticks, the mower moves to a neighboring cell. It stays on the lanes, and is never on the same cell as a visitor.
@@ -40,13 +54,19 @@ These hold for any maze, guests and keys. They count in ticks, and stop short of
 - A day closes just when all of its guests are in the book. Leaving the book leads to the next day just when the quota was delighted. A day that follows the book or a restart begins with the maze and guests of its own seed and day.
 - The visitor who's watched is the one that the player picked, while they're inside. No tick, turn or pause changes that pick, and picking again moves to someone else if there is anyone. Without such a pick, if anyone inside isn't yet stranded, it's the first of those who's due out.
 - The forecasts are always worked out from the maze as it is now. What they predict is only tested.
-- A tick, with its forecasts, always ends and never panics.
+- A route is an unbroken path along the lanes, from the mower to a crossing. A leg is refused just when the route has 40 or the leg would cross the fence.
+- A mower on a route takes its next cell whenever it's due to move, unless someone is there. Then the route ends, and names the last of them in the day's list. Having a route changes no visitor's step in that tick.
+- The preview comes true. If you resume and don't steer, the game stops on just the tick that it gives, for the reason that it gives, with the same mower, corn, visitors, book and forecasts. It's always worked out from the farm and the route as they are now. Its dots, and which cells it calls unreached, are only tested.
+- Drawing, shortening and clearing a route change nothing else in the game. Once it's rubbed out, the day resumes with the same farm, remembered turns included.
+- Steering drops the route, and a tick with no route never pauses the game.
+- A tick, with its forecasts and its preview, always ends and never panics.
 
-The other proofs are about calls that return. They don't rule out a panic in setting up a day or drawing the screen, or show that cutting the first maze ends.
+The other proofs are about calls that return. They don't rule out a panic in setting up a day, drawing a route or drawing the screen, or show that cutting the first maze ends.
 
 ## What's only tested
-- Whole days against a plain model (src/model.tests), with random keys and with crowds. That's what checks how a habit breaks a tie, steering, the way that the mower turns aside, and the exact times for crossing a cell and for regrowth.
-- The screen, read back and compared with that model at moments all through each day: the map, the colors, the route, each guest's clock and forecast, the score and the exit book.
+- Whole days against a plain model (src/model.tests), with random keys, random routes and crowds. That's what checks how a habit breaks a tie, steering, the way that the mower turns aside, where a route starts, how its unfinished legs are counted, and the exact times for crossing a cell and for regrowth.
+- The screen, read back and compared with that model at moments all through each day: the map, the colors, the dots, a preview's marks and its line, each guest's clock and forecast, the score and the exit book.
+- That a full route keeps up with the keys and the clock (test/full_route.py).
 - The briefings, each key in both cases, the pause, the order that Tab goes in, and that a tick is a tenth of a second.
 - The first maze, the guest list, the numbers in the quotas, the order of the book, and carrying stars from day to day.
 - The balance: an autopilot that plans delights most guests, and a mower that's left alone delights few.
