@@ -1,8 +1,7 @@
 # Notes
 
 ## Open questions about the spec
-- **Can a guest who isn't in yet be watched?** Here they can't, as before. A preview gives their forecast and their small letter, but no dots until they come in.
-- **What shows when a cell has more marks than its two characters?** Here a visitor who's there now keeps the whole cell, so a mark under them isn't seen. The rules below give the order for the rest.
+- **What becomes of guests who are inside when the player ends a lost day?** The ticket doesn't say, and none of its cases has one. Rules 4 to 6 need them to come out and be graded, so here they finish their visits in no real time, with the mower unsteered. The book can therefore show times that the player never saw. The other way would be to bring them out on that tick, and grade their time so far.
 
 ## Rules that must always hold
 1. Corn never closes on a visitor or on the mower.
@@ -11,8 +10,10 @@
 4. Visitors choose turns only from their own habit and what they can see, and never walk through corn.
 5. Each visit is graded on the exact ticks between entry and exit.
 6. Everyone who goes in comes out, and is in the exit book exactly once.
-7. The preview never lies. If the player resumes and doesn't steer, the route ends on the tick shown, with the mower, the visitors, their forecasts and the book just as previewed.
+7. The preview never lies. If the player resumes, and doesn't steer or end the day, the route ends on the tick shown, with the mower, the visitors, their forecasts and the book just as previewed.
 8. Drawing a route and rubbing it out changes nothing in the day, not even a remembered turn.
+9. The game never calls a day lost, or lets the player end it early, while it could still be won.
+10. Calling a day lost changes nothing in it. Unless the player ends it, every guest comes in, and it plays and scores as any other day does.
 
 ## Other rules
 - Lanes run along every second row and column. The corn between them can't be cut, and the mower can't leave by a gate.
@@ -32,11 +33,21 @@
 - A visit within a twentieth of the wish earns three stars, and one within an eighth earns two.
 - A day that's lost or restarted is played again with the same maze and guests, and its stars are dropped. After Saturday, a new week begins with the next seed, and 0 comes after 4294967295.
 - With no route, the dots on the map are the next 12 seconds of one visitor's walk. Until Tab picks someone, and after they've left, they're for whoever is due out first and isn't yet stranded. If all are stranded, they're for the one who was due first.
+- Only someone who's inside can be watched. A preview gives a guest who isn't in yet their forecast and their small letter, but no dots until they come in.
 - The list rounds a visitor's clock and forecast down to whole seconds, and its colors and verdicts go by the exact ticks. "No way out" means that the farmer would come first.
 - Where visitors share a cell, the map shows the one who came in last, with a `+` in place of the way that they face.
 - Corn that can never be cut looks different from corn on a lane. That, a shared cell, a forecast's verdict and a route's marks are all clear without color.
 - Nothing of the last entries or the steering help shows beneath the exit book. After a lost day, it offers "try again".
+- The steering help doesn't show beneath a briefing.
 - No time passes in a pause, on a page, or while the terminal is too small. In that last case, `q` quits at once.
+
+### Lost days
+- A day is lost once its guests, less those who've missed, are fewer than the quota. A guest has missed if the book has them bored or stranded, or if they're inside and already stranded. Forecasts and previews don't count.
+- From that tick, while mowing or paused, the last line under the map says "Today's quota is out of reach. Press e to end the day." It doesn't pause the game.
+- That line takes a row from the book's last entries, or from the words that say it's blank. It never hides the route's line or a message.
+- While it shows, `e` drops any route and opens the exit book at once. At any other time, the key does nothing.
+- Guests who haven't come in by then stay home, and get no line in the book. The page says how many, if any did, and the list says "stayed home" in place of their countdown.
+- Guests who are inside finish their visits as they would if nobody steered and nobody else came in. They walk out or are fetched, and are graded, as usual.
 
 ### Routes
 - Space on a briefing opens the pause, before the first tick.
@@ -46,10 +57,10 @@
 - Resuming with a route forgets any remembered turns, and the mower follows the route at its usual pace. Visitors know nothing of it.
 - A route ends on the first tick when the day closes, a person is on its next cell as the mower is due to move, or the mower enters its last crossing. The first opens the exit book, even if the mower arrives on that tick. The others pause the game.
 - A mower whose route is blocked moves as it does when a turn is blocked: straight on if it can, or else right, left or back. The pause names whoever was in the way, and of several, the last one in.
-- Steering on the way drops the route without a pause, and that key steers as usual. A restart drops it too.
+- Steering on the way drops the route without a pause, and that key steers as usual. A restart drops it too, and so does ending a lost day.
 - Pausing on the way keeps the unfinished legs. One that's half driven counts toward the 40, and Backspace can take it off.
 - While there's a route, paused or not, the screen shows how it will end if nobody steers. A line gives its legs, the time until the end in seconds and tenths, and who'll be in the way. That line, and a message, each take a row from the last entries of the book.
 - The map stays in the present. It marks the route's remaining cells, those that won't be reached, where the mower will be, and with a small letter where each visitor will be. A cell that the route crosses twice counts as reached if it's reached once.
-- A cell shows its small letters first, then the route's mark, then a dot, as far as they fit. A `+` stands for two or more letters that don't. Nothing is drawn over a visitor. The mower keeps half of its cell, and lends the other half to a small letter or to the mark for where it will be.
+- A cell shows its small letters first, then the route's mark, then a dot, as far as they fit. A `+` stands for two or more letters that don't. A visitor who's there now keeps the whole cell, so a mark under them isn't seen. The mower keeps half of its cell, and lends the other half to a small letter or to the mark for where it will be.
 - In a preview the list keeps its present clocks. It gives each guest who'll have come in the forecast that they'll have at the end, or their exact time, verdict and stars if they'll be out. Those take the place of the bar.
 - In a preview the dots are the watched visitor's walk during the route, and for 12 forecast seconds after it. They may be on corn that the route will cut. The mower's clippings hide a dot, with or without a route.
