@@ -11,7 +11,7 @@ import ./week
 const bold = Style { bold: true }
 const faint = Style { dim: true }
 
-// On Saturday, this takes every row between the heading and the help line.
+// On Saturday, this takes every row but the heading's and the last.
 pub fn briefing(app: App) {
   day = app.day
   ui.styled_text([

@@ -156,7 +156,8 @@ test "each briefing, and the help line in a pause, explain the keys" {
     expect briefing.contains(words)
   }
 
-  expect briefing.starts_with("MOWING THE LIVING MAZE") and briefing.ends_with("q quit")
+  expect briefing.starts_with("MOWING THE LIVING MAZE") and briefing.contains("q quit")
+  expect player.frame().runs()[23].all(run => run.text.is_blank())
   player.press(" ")
   expect player.screen().lines()[23]
     == " Paused  Arrows draw  Bksp undo  c clear  Space go  Tab watch  r restart  q quit"

@@ -57,7 +57,7 @@ fn farm_screen(app: App) {
     for line in lines { ui.label(line, style: Style { bold: true }) }
   })
 
-  help_line(app.phase)
+  if app.phase is not :briefing { help_line(app.phase) }
 }
 
 fn route_lines(app: App) -> List<Text> {

@@ -113,6 +113,14 @@ test "each briefing fits, and the day waits for Enter" {
   expect not screen.contains("…") and player.app.farm.maze.now == 0
 }
 
+test "the steering help waits until the briefing is over" {
+  var player = Player.at_briefing(each(week.Day.all))
+  player.session.resize(each((80, 24), (131, 50)))
+  expect not player.screen().contains("WASD")
+  player.press("\r")
+  expect player.screen().contains("WASD")
+}
+
 test "a pause stops every clock" {
   var player = Player.new()
   player.wait(5s)
