@@ -56,6 +56,11 @@ pub fn App.new(seed: Seed, day: Day) -> App {
 
 pub fn App.is_won(self) -> Bool { @day.is_won(@farm.maze.book()) }
 
+// Whether the day is still going, though too many guests have missed for it to be won.
+pub fn App.is_out_of_reach(self) -> Bool {
+  @phase is :mowing | :paused and @day.guests - @farm.maze.missed_count() < @day.quota
+}
+
 // Returns the stars of the days that were won, and of today so far.
 pub fn App.stars(self) -> Int {
   @earlier_stars + @farm.maze.book().sum(entry => entry.stars())

@@ -96,6 +96,8 @@ pub fn Maze.is_over(self) -> Bool {
   @visits.all(visit => visit.stage is :gone(_, _))
 }
 
+pub fn Maze.missed_count(self) -> Size { @visits.count(visit => visit.has_missed(@now)) }
+
 pub fn Maze.mow(edit self, spot: Spot) { @corn.clear(spot, mown_ticks) }
 
 // Lets one tick pass. Everyone looks before anyone moves, so their order doesn't matter.

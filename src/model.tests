@@ -212,6 +212,12 @@ pub fn Person.stars(self) -> Int {
   [4, 8, 20].count(parts => miss * parts <= @guest.wish)
 }
 
+pub fn Model.is_lost(self, quota: Int) -> Bool {
+  in_the_book = @people.count(person => person.has_gone and person.verdict() != "delighted")
+  still_inside = @people.count(person => person.at is not none and person.verdict() == "stranded")
+  @people.size - in_the_book - still_inside < quota
+}
+
 // Returns everyone as they'd be at the end of the day, with no mower.
 pub fn Model.outlook(self) -> List<Person> {
   var future = copy self

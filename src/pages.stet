@@ -74,7 +74,7 @@ pub fn exit_book(app: App) {
 // The last few lines of the book, for under the map.
 pub fn latest_entries(app: App, count: Size) {
   entries = app.farm.maze.book()
-  if entries.is_empty() { ui.label("The exit book is still blank.", style: faint) }
+  if entries.is_empty() and count > 0 { ui.label("The exit book is still blank.", style: faint) }
   for entry in entries.last_items(count) { book_line(entry) }
 }
 

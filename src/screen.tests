@@ -344,7 +344,13 @@ fn route_lines(plain: Model) -> List<Text> {
 fn Game.expect_true_screen(edit self) {
   screen = @look()
   expect_true_heading(screen, @plain, @player.app.day, @player.app.seed)
-  lines = route_lines(@plain)
+  var lines = route_lines(@plain)
+  is_lost = @plain.is_lost(@player.app.day.quota)
+  if is_lost {
+    lines.push("Today's quota is out of reach. Press e to end the day.")
+  }
+
+  expect [20, 21, 22].any(row => screen.words(row).contains("out of reach")) == is_lost
   for index, line in lines { expect screen.words(23 - lines.size + index) == line }
   entries = signers(@plain).last_items(3 - lines.size)
   expect screen.book_lines(20, 23) == entries.map(person => book_line(person))
@@ -370,6 +376,7 @@ test "all day, the screen says what's true, whether or not the player uses Tab" 
     if game.plain.now % 23 == 0 or is_on_the_edge(game.plain) { game.expect_true_screen() }
     if rng.chance(0.1) { game.steer(Heading.all[rng.below(4)]) }
     if uses_tab and rng.chance(0.01) { game.press_tab() }
+    expect game.player.app.is_out_of_reach() == game.plain.is_lost(day.quota)
     game.tick()
   }
 }

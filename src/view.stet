@@ -50,7 +50,7 @@ fn farm_screen(app: App) {
 
   // The exit book's page has the entries and its own keys.
   if app.phase is :closed { return }
-  lines = route_lines(app)
+  lines = status_lines(app)
   ui.column(height: :fixed(rows_under_map), padding: (1, 0), () => {
     pages.latest_entries(app, rows_under_map - lines.size)
     ui.spacer()
@@ -60,7 +60,8 @@ fn farm_screen(app: App) {
   if app.phase is not :briefing { help_line(app.phase) }
 }
 
-fn route_lines(app: App) -> List<Text> {
+// There's at most one for each of the rows under the map.
+fn status_lines(app: App) -> List<Text> {
   var lines = List<Text>()
   if app.preview is some(ahead) {
     time = "{ticks.exact_seconds(ahead.farm.maze.now - app.farm.maze.now)}s"
@@ -79,6 +80,10 @@ fn route_lines(app: App) -> List<Text> {
       :refused(:full) => "A route can't have more than {route.max_legs} legs."
       :in_the_way(place) => "{name_of(app, place)} was in the way, so the mower turned aside."
     })
+  }
+
+  if app.is_out_of_reach() {
+    lines.push("Today's quota is out of reach. Press e to end the day.")
   }
 
   lines

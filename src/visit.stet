@@ -23,6 +23,15 @@ pub fn Visit.entry(self) -> Entry? {
   Entry { guest: @guest, ticks, was_fetched }
 }
 
+// Whether it's too late, at the tick `now`, for this guest to be delighted.
+pub fn Visit.has_missed(self, now: Size) -> Bool {
+  match @stage {
+    :expected => false
+    :inside(_) => now > @guest.arrival + @guest.longest()
+    :gone(ticks, _) => @guest.verdict(ticks) is not :delighted
+  }
+}
+
 // A guest is inside from their arrival, and has gone by their time limit. Nobody is fetched early.
 pub spec fn Visit.is_on_schedule(self, now: Int) -> Bool {
   match @stage {
