@@ -28,7 +28,7 @@ pub type App {
   chosen: Int? = none,
   earlier_stars: Int = 0,
 }
-  // The day closes just when all of its guests are in the book.
+  // The day closes just when all of its guests are in the book or have stayed home.
   claim @farm.maze.visits.size == @day.guests
   claim (@phase is :closed) == @farm.maze.is_over()
 
@@ -185,6 +185,14 @@ pub fn App.pause(edit self) {
   claim identical(self, App { ..old self, phase: @phase })
 
   if @phase is :briefing | :mowing { @phase = :paused }
+}
+
+// Opens the exit book, if the day can't be won.
+pub fn App.end_lost_day(edit self) {
+  if not @is_out_of_reach() { return }
+  @farm.close_early()
+  @forecasts = forecast.look_ahead(@farm.maze)
+  (@phase, @route, @preview, @notice) = (:closed, Route.new(), none, none)
 }
 
 // Leaves the page that's showing.

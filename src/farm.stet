@@ -71,3 +71,9 @@ pub fn Farm.tick(edit self) {
   @mower.drive(@maze.corn, @maze.people())
   @maze.mow(@mower.at)
 }
+
+// Lets nobody else in, and runs the day until those who are inside have come out.
+pub fn Farm.close_early(edit self) {
+  @maze.cancel_arrivals()
+  while not @maze.is_over() { @tick() }
+}

@@ -58,6 +58,7 @@ fn expect_same_visitors(farm: Farm, plain: Model) {
   for place, person in plain.people {
     match farm.maze.visits[place].stage {
       :expected => expect person.at is none and not person.has_gone
+      :stayed_home => expect person.stays_home
       :inside(walker) => {
         expect (cell_of(walker.at), step_of(walker.facing)) == (person.at, person.facing)
       }

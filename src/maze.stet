@@ -23,7 +23,7 @@ pub type Maze {
     if visit.stage is :inside(walker) { walker.at != @corn.gates.exit }
   }
 
-  // Everyone comes in, and nobody stays for ever.
+  // Everyone comes in unless they stay home, and nobody stays in for ever.
   claim every visit in @visits { visit.is_on_schedule(@now) }
 
 pub fn Maze.new(take corn: Field, guests: [Guest]) -> Maze {
@@ -90,13 +90,22 @@ pub fn Maze.book(self) -> List<Entry> {
 }
 
 pub fn Maze.is_over(self) -> Bool {
-  claim result == (@book().size == @visits.size)
+  claim result == (@book().size + @home_count() == @visits.size)
   claim result or @now < last_tick
 
-  @visits.all(visit => visit.stage is :gone(_, _))
+  @visits.all(visit => visit.stage is :gone(_, _) | :stayed_home)
 }
 
 pub fn Maze.missed_count(self) -> Size { @visits.count(visit => visit.has_missed(@now)) }
+
+pub fn Maze.home_count(self) -> Size { @visits.count(visit => visit.stage is :stayed_home) }
+
+// Tells everyone who hasn't come in yet to stay home.
+pub fn Maze.cancel_arrivals(edit self) {
+  for edit visit in @visits {
+    if visit.stage is :expected { visit.stage = :stayed_home }
+  }
+}
 
 pub fn Maze.mow(edit self, spot: Spot) { @corn.clear(spot, mown_ticks) }
 

@@ -33,6 +33,7 @@ pub data Person {
   ticks: Int = 0,
   has_gone: Bool = false,
   was_fetched: Bool = false,
+  stays_home: Bool = false,
 }
 
 // `keys` is the turns that it remembers.
@@ -99,7 +100,13 @@ pub fn Model.resume(edit self) {
 
 pub fn Model.route_cells(self) -> List<Cell> { @legs.flat_map(leg => leg) }
 
-pub fn Model.is_over(self) -> Bool { @people.all(person => person.has_gone) }
+pub fn Model.is_over(self) -> Bool { @people.all(person => person.has_gone or person.stays_home) }
+
+pub fn Model.end_day(edit self) {
+  @legs = []
+  for edit person in @people { person.stays_home = person.guest.arrival > @now }
+  while not @is_over() { @tick() }
+}
 
 pub fn Model.tick(edit self) {
   @walk([@mower.at, @mower.behind()])
@@ -142,6 +149,7 @@ pub fn Model.walk(edit self, blocked: [Cell]) {
 }
 
 fn Model.a_tick_later(self, take person: Person, blocked: [Cell]) -> Person {
+  if person.stays_home { return person }
   if @now + 1 == person.guest.arrival { return Person { ..person, at: @entrance } }
   var at = person.at else return person
   person.ticks += 1
@@ -221,7 +229,7 @@ pub fn Model.is_lost(self, quota: Int) -> Bool {
 // Returns everyone as they'd be at the end of the day, with no mower.
 pub fn Model.outlook(self) -> List<Person> {
   var future = copy self
-  while future.people.any(person => not person.has_gone) { future.walk([]) }
+  while not future.is_over() { future.walk([]) }
   future.people
 }
 

@@ -57,6 +57,10 @@ pub fn exit_book(app: App) {
   entries = app.farm.maze.book()
   ui.column(() => {
     for entry in entries { book_line(entry) }
+    at_home = app.farm.maze.home_count()
+    if at_home > 0 {
+      ui.label("{at_home.with_noun("guest", "guests")} stayed home.")
+    }
   })
 
   tally = "{week.delighted_count(entries)} delighted, and you needed {app.day.quota}."

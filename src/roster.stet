@@ -41,6 +41,8 @@ pub fn draw(edit frame: Frame, app: App) {
       draw_outside(edit frame, row, guest)
       if visit.entry() is some(entry) {
         frame.put(1, row + 1, "{entry.verdict().name} {stars(entry)}", verdict_style(entry))
+      } else if visit.stage is :stayed_home {
+        frame.put(1, row + 1, "stayed home", faint)
       } else {
         frame.put(1, row + 1, "wants {ticks.seconds(guest.wish)}s, {wait(guest, maze.now)}", faint)
       }
@@ -48,7 +50,7 @@ pub fn draw(edit frame: Frame, app: App) {
   }
 }
 
-// Returns none for a guest who has gone, or who won't be in before any route ends.
+// Returns none for a guest who has gone or stayed home, or who won't be in before any route ends.
 fn outlook_for(app: App, index: Int) -> Outlook? {
   if app.farm.maze.visits[index].entry() is not none { return none }
   ahead = app.preview else return :forecast(try app.forecasts.get(index)?.entry)

@@ -2,10 +2,11 @@
 // and compare it with the plain model.
 import random
 import extra/tui { Color, Style }
-import ./app { Seed }
+import ./app { App, Seed }
 import ./grid { Heading }
 import ./model { Cell, Model, Person }
 import ./player { Player }
+import ./roster
 import ./week { Day }
 
 // The real game and the model, which are given the same keys and ticks.
@@ -242,6 +243,11 @@ fn expect_true_list(screen: Screen, plain: Model, watched: Int?) {
     if person.has_gone {
       expect upper == who and lower == "{person.verdict()} {"*".repeat(person.stars())}".trim()
       expect verdict_shown(screen.style(row + 1, list_column + 1).color) == person.verdict()
+      continue
+    }
+
+    if person.stays_home {
+      expect upper == who and lower == "stayed home"
       continue
     }
 
@@ -505,6 +511,42 @@ test "the exit book has everyone once, in the order that they left, and says who
 
   is_won = outcome.contains("hired")
   expect screen.contains("go on") == is_won and screen.contains("try again") != is_won
+}
+
+// The page covers some of the list, so this draws the list alone.
+fn list_alone(app: App) -> Screen {
+  var frame = tui.Frame.new((roster.width, 23))
+  roster.draw(edit frame, app)
+  margin = List.filled(list_column, (' ', Style {}))
+  Screen { rows: [margin + margin] + read_back(frame).rows.map(row => margin + row) }
+}
+
+test "whenever a lost day is ended, the book has just those who came in" (day: Day, seed: Seed) {
+  set_time_limit(120s)
+  var game = Game.new(day, seed), rng = random.new(seed)
+  while not game.plain.is_lost(day.quota) or rng.chance(0.98) {
+    if game.plain.is_over() { return }
+    if rng.chance(0.1) { game.steer(Heading.all[rng.below(4)]) }
+    game.tick()
+  }
+
+  if game.plain.is_over() { return }
+  if rng.chance(0.5) { game.draw(random_legs(game.plain, edit rng)) }
+  if rng.chance(0.5) { game.resume() }
+  game.expect_true_screen()
+  came_in = game.plain.people.count(person => person.guest.arrival <= game.plain.now)
+  game.player.press("e")
+  game.plain.end_day()
+
+  lines = game.look().book_lines(1, 24)
+  expect lines.size == came_in and lines == signers(game.plain).map(person => book_line(person))
+  expect_true_heading(game.look(), game.plain, day, seed)
+  expect_true_list(list_alone(game.player.app), game.plain, none)
+  (screen, at_home) = (game.player.screen(), day.guests - came_in)
+  expect screen.contains("try again") and not screen.contains("…")
+  expect screen.contains("home") == (at_home > 0)
+  expect at_home == 0
+    or screen.contains(" {at_home} guest{if at_home > 1 { "s" } else { "" }} stayed")
 }
 
 test "the stars of a day that was won are still shown on the next" {

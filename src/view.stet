@@ -108,6 +108,7 @@ fn controls(edit app: App) {
       if ui.every("tick", ticks.length) { app.tick() }
       if pressed_heading() is some(heading) { app.steer(heading) }
       if ui.is_pressed(:tab) { app.watch_next() }
+      if is_letter_pressed('e') { app.end_lost_day() }
 
       // Q is next to W and A, so a slip of the finger only pauses.
       if ui.is_pressed(:char(' ')) or is_letter_pressed('q') { app.pause() }
@@ -125,6 +126,7 @@ fn controls(edit app: App) {
       if is_letter_pressed('c') { app.clear_route() }
       if ui.is_pressed(:char(' ')) or ui.is_pressed(:enter) { app.carry_on() }
       if ui.is_pressed(:tab) { app.watch_next() }
+      if is_letter_pressed('e') { app.end_lost_day() }
       if is_letter_pressed('r') { app.restart_day() }
       if is_letter_pressed('q') { ui.quit() }
     }

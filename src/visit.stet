@@ -10,7 +10,8 @@ pub const pace = 4
 
 pub data Walker { at: Spot, facing: Heading }
 
-pub type Stage = expected | inside(Walker) | gone(ticks: Size, was_fetched: Bool)
+// A guest only stays home if the player ends the day before they come.
+pub type Stage = expected | inside(Walker) | gone(ticks: Size, was_fetched: Bool) | stayed_home
 
 pub data Visit { guest: Guest, stage: Stage = :expected }
 
@@ -26,7 +27,7 @@ pub fn Visit.entry(self) -> Entry? {
 // Whether it's too late, at the tick `now`, for this guest to be delighted.
 pub fn Visit.has_missed(self, now: Size) -> Bool {
   match @stage {
-    :expected => false
+    :expected | :stayed_home => false
     :inside(_) => now > @guest.arrival + @guest.longest()
     :gone(ticks, _) => @guest.verdict(ticks) is not :delighted
   }
@@ -39,6 +40,7 @@ pub spec fn Visit.is_on_schedule(self, now: Int) -> Bool {
     :inside(_) => @guest.arrival <= now < @guest.arrival + @guest.time_limit()
     :gone(ticks, was_fetched) => @guest.arrival + ticks <= now
       and if was_fetched { ticks == @guest.time_limit() } else { ticks <= @guest.time_limit() }
+    :stayed_home => true
   }
 }
 
@@ -55,7 +57,7 @@ pub spec fn Visit.leads_to(self, later: Visit, now: Int, corn: Field) -> Bool {
       } else {
         walker.at == corn.gates.exit or are_neighbors(walker.at, corn.gates.exit)
       }
-    (:gone(_, _), _) => later.stage == @stage
+    (:gone(_, _) | :stayed_home, _) => later.stage == @stage
     else => false
   }
 }
@@ -74,7 +76,7 @@ pub spec fn Visit.walks_to(
   choice = @guest.habit.choose(sight.look_around(corn, walker.at, walker.facing, people, machinery))
   moved = if (now - @guest.arrival) % 4 == 0 { walker.after(choice) } else { walker }
   match later.stage {
-    :expected => false
+    :expected | :stayed_home => false
     :inside(later_walker) => later_walker == moved and moved.at != corn.gates.exit
     :gone(_, was_fetched) => was_fetched == (moved.at != corn.gates.exit)
   }
