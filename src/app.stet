@@ -2,6 +2,7 @@
 import ./farm { Farm }
 import ./forecast { Forecast }
 import ./grid { Heading, Spot }
+import ./maze { last_tick }
 import ./preview { Preview }
 import ./route { Refusal, Route }
 import ./week { Day, count_within_wish }
@@ -32,6 +33,9 @@ pub type App {
   claim @farm.maze.visits.size == @day.guests
   claim (@phase is :closed) == @farm.maze.is_over()
 
+  // Nobody stays home from a day that's still going.
+  claim @phase is :closed or @farm.maze.home_count() == 0
+
   // The forecasts are never out of date.
   claim identical(@forecasts, forecast.look_ahead(@farm.maze))
 
@@ -56,8 +60,12 @@ pub fn App.new(seed: Seed, day: Day) -> App {
 
 pub fn App.is_won(self) -> Bool { @day.is_won(@farm.maze.book()) }
 
+pub spec fn App.is_lost(self) -> Bool { @day.guests - @farm.maze.count_past_delight() < @day.quota }
+
 // Whether the day is still going, though too many guests have missed for it to be won.
 pub fn App.is_out_of_reach(self) -> Bool {
+  claim result == (@phase is :mowing | :paused and @is_lost())
+
   @phase is :mowing | :paused and @day.guests - @farm.maze.missed_count() < @day.quota
 }
 
@@ -129,6 +137,10 @@ pub fn App.tick(edit self) {
     identical(self, old self)
   }
 
+  // A lost day stays lost, and no tick makes a guest stay home.
+  claim if (old self).is_lost() { @is_lost() }
+  claim @farm.maze.home_count() == (old @farm).maze.home_count()
+
   // A route goes on toward the same end, or comes to it. Without one, nothing pauses the game.
   claim if old @phase is :mowing {
     if old @preview is some(shown) {
@@ -139,6 +151,7 @@ pub fn App.tick(edit self) {
   }
 
   if @phase is not :mowing { return }
+  prove @farm.maze.now < last_tick
   spec promised = preview.outcome(@farm, @route)
   prove if @preview is some(shown) {
     identical(promised, some((shown.farm, shown.ending)))
@@ -189,6 +202,15 @@ pub fn App.pause(edit self) {
 
 // Opens the exit book, if the day can't be won.
 pub fn App.end_lost_day(edit self) {
+  claim terminates
+  claim if old @phase is :mowing | :paused and (old self).is_lost() {
+    @phase is :closed and @is_lost() and @farm.maze.follows_early_close((old @farm).maze)
+  } else {
+    identical(self, old self)
+  }
+
+  claim (@seed, @day, @earlier_stars) == (old @seed, old @day, old @earlier_stars)
+
   if not @is_out_of_reach() { return }
   @farm.close_early()
   @forecasts = forecast.look_ahead(@farm.maze)

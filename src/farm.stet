@@ -2,7 +2,7 @@
 import random
 import ./grid { Heading, Spot }
 import ./layout
-import ./maze { Maze }
+import ./maze { Maze, last_tick }
 import ./mower { Mower }
 import ./week { Day }
 
@@ -64,6 +64,9 @@ pub fn Farm.tick(edit self) {
     ])
   }
 
+  claim @maze.count_past_delight() >= (old @maze).count_past_delight()
+  claim @maze.home_count() == (old @maze).home_count()
+
   // The mower moves, or is a tick closer to moving.
   claim @mower.at != old @mower.at or @mower.ticks_to_move == old @mower.ticks_to_move - 1
 
@@ -74,6 +77,16 @@ pub fn Farm.tick(edit self) {
 
 // Lets nobody else in, and runs the day until those who are inside have come out.
 pub fn Farm.close_early(edit self) {
+  claim terminates
+  claim @maze.is_over() and @maze.follows_early_close(old @maze)
+  claim @maze.count_past_delight() >= (old @maze).count_past_delight()
+
   @maze.cancel_arrivals()
-  while not @maze.is_over() { @tick() }
+  while not @maze.is_over() {
+    invariant @maze.follows_early_close(old @maze)
+    invariant @maze.count_past_delight() >= (old @maze).count_past_delight()
+    decreases last_tick - @maze.now
+
+    @tick()
+  }
 }

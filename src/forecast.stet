@@ -19,6 +19,7 @@ pub fn look_ahead(maze: Maze) -> Map<Int, Forecast> {
   var future = copy maze, routes = List.filled(maze.visits.size, Set<Spot>())
   while inside.any(index => future.visits[index].entry() is none) {
     invariant future.visits.size == maze.visits.size
+    invariant every index in inside { future.visits[index].stage is :inside(_) | :gone(_, _) }
 
     decreases last_tick - future.now
 

@@ -3,6 +3,7 @@ import ./book { Entry, Guest }
 import ./field { Field, mown_ticks }
 import ./grid { Spot }
 import ./visit { Visit }
+import ./week { count_within_wish }
 
 // No Arrival is later than tick 6000, and no Wish has a time limit over 1600.
 pub const last_tick = 6000 + 1600
@@ -86,6 +87,10 @@ pub fn Maze.book(self) -> List<Entry> {
     )
   }
 
+  // Its delighted guests are those who are out and haven't missed.
+  claim count_within_wish(result)
+    == @visits.count(visit => visit.stage is :gone(_, _) and not visit.is_past_delight(@now))
+
   @visits.filter_map(visit => visit.entry()).sorted_by(entry => entry.departure())
 }
 
@@ -96,14 +101,44 @@ pub fn Maze.is_over(self) -> Bool {
   @visits.all(visit => visit.stage is :gone(_, _) | :stayed_home)
 }
 
-pub fn Maze.missed_count(self) -> Size { @visits.count(visit => visit.has_missed(@now)) }
+pub spec fn Maze.count_past_delight(self) -> Int {
+  @visits.count(visit => visit.is_past_delight(@now))
+}
+
+pub fn Maze.missed_count(self) -> Size {
+  claim result == @count_past_delight()
+
+  // Nobody who has missed is among the book's delighted.
+  claim count_within_wish(@book()) + result <= @visits.size
+
+  @visits.count(visit => visit.has_missed(@now))
+}
 
 pub fn Maze.home_count(self) -> Size { @visits.count(visit => visit.stage is :stayed_home) }
 
 // Tells everyone who hasn't come in yet to stay home.
 pub fn Maze.cancel_arrivals(edit self) {
+  claim @now == old @now and identical(@corn, old @corn) and @visits.size == (old @visits).size
+  claim every place, visit in @visits {
+    before = (old @visits)[place]
+    visit.guest == before.guest
+      and visit.stage == if before.stage is :expected { :stayed_home } else { before.stage }
+  }
+
   for edit visit in @visits {
     if visit.stage is :expected { visit.stage = :stayed_home }
+  }
+}
+
+// Whether just those who hadn't come in by `before` have stayed home, and its book still stands.
+pub spec fn Maze.follows_early_close(self, before: Maze) -> Bool {
+  @visits.size == before.visits.size and every place, visit in @visits {
+    earlier = before.visits[place]
+    visit.guest == earlier.guest and match earlier.stage {
+      :expected | :stayed_home => visit.stage is :stayed_home
+      :inside(_) => visit.stage is :inside(_) | :gone(_, _)
+      :gone(_, _) => visit.stage == earlier.stage
+    }
   }
 }
 
@@ -113,6 +148,10 @@ pub fn Maze.mow(edit self, spot: Spot) { @corn.clear(spot, mown_ticks) }
 pub fn Maze.tick(edit self, machinery: [Spot]) {
   claim @now == old @now + 1 and @visits.size == (old @visits).size
   claim every place, visit in @visits { (old @visits)[place].leads_to(visit, @now, old @corn) }
+
+  // Whoever has missed stays missed, and no tick makes a guest stay home.
+  claim @count_past_delight() >= (old self).count_past_delight()
+  claim @home_count() == (old self).home_count()
 
   // Everyone is shown the corn and the people as they really stood.
   claim every place, visit in @visits {

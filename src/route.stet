@@ -86,6 +86,8 @@ pub fn Route.follow(edit self, edit farm: Farm) -> Ending? {
   claim terminates
   claim farm.maze.now == old farm.maze.now + 1
   claim farm.maze.visits.size == (old farm.maze.visits).size
+  claim farm.maze.count_past_delight() >= (old farm.maze).count_past_delight()
+  claim farm.maze.home_count() == (old farm.maze).home_count()
 
   // The visitors move, and the mower keeps its pace, just as they would with no route.
   claim identical(farm.maze.visits, ticked(old farm).maze.visits)

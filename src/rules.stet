@@ -121,6 +121,43 @@ pub fn rubbing_out_changes_nothing(take app: App, keys: [Heading?]) -> Bool {
   app.farm == before and app.route.is_empty()
 }
 
+// All that can happen within one attempt at a day.
+pub type Event =
+  | tick
+  | steer(Heading)
+  | add_leg(Heading)
+  | remove_leg
+  | clear_route
+  | watch_next
+  | pause
+  | resume
+  | end_day
+
+// Rule 9. Once the game calls a day lost, nothing that the player does wins it.
+pub fn lost_day_is_never_won(take app: App, events: [Event]) -> Bool {
+  claim result
+
+  if not app.is_out_of_reach() { return true }
+  for event in events {
+    invariant app.is_lost()
+
+    match event {
+      :tick => app.tick()
+      :steer(heading) => app.steer(heading)
+      :add_leg(heading) => app.add_leg(heading)
+      :remove_leg => app.remove_leg()
+      :clear_route => app.clear_route()
+      :watch_next => app.watch_next()
+      :pause => app.pause()
+      :resume => if app.phase is :paused { app.carry_on() }
+      :end_day => app.end_lost_day()
+    }
+  }
+
+  prove app.farm.maze.missed_count() == app.farm.maze.count_past_delight()
+  not app.is_won()
+}
+
 fn ticked(take farm: Farm) -> Farm {
   farm.tick()
   farm

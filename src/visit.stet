@@ -24,8 +24,20 @@ pub fn Visit.entry(self) -> Entry? {
   Entry { guest: @guest, ticks, was_fetched }
 }
 
+// The rule for missing: out after a visit that wasn't within a quarter of the wish, or inside for
+// more than five quarters of it.
+pub spec fn Visit.is_past_delight(self, now: Int) -> Bool {
+  if @stage is :gone(ticks, _) {
+    not (3 * @guest.wish <= 4 * ticks <= 5 * @guest.wish)
+  } else {
+    @stage is :inside(_) and 4 * (now - @guest.arrival) > 5 * @guest.wish
+  }
+}
+
 // Whether it's too late, at the tick `now`, for this guest to be delighted.
 pub fn Visit.has_missed(self, now: Size) -> Bool {
+  claim result == @is_past_delight(now)
+
   match @stage {
     :expected | :stayed_home => false
     :inside(_) => now > @guest.arrival + @guest.longest()
