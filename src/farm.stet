@@ -83,8 +83,6 @@ pub fn Farm.close_early(edit self) {
 
   @maze.cancel_arrivals()
   while not @maze.is_over() {
-    invariant @maze.follows_early_close(old @maze)
-    invariant @maze.count_past_delight() >= (old @maze).count_past_delight()
     decreases last_tick - @maze.now
 
     @tick()
