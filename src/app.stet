@@ -202,6 +202,7 @@ pub fn App.pause(edit self) {
 
 // Opens the exit book, if the day can't be won.
 pub fn App.end_lost_day(edit self) {
+  claim never panics
   claim terminates
   claim if old @phase is :mowing | :paused and (old self).is_lost() {
     @phase is :closed and @is_lost() and @farm.maze.follows_early_close((old @farm).maze)
