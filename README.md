@@ -14,6 +14,7 @@ It needs 80 columns by 24 rows, and looks best in 256 colors. It saves nothing.
 | Backspace, `c` | In a pause, take off the last leg, or clear the route |
 | Tab | Show another visitor's walk |
 | Space | Pause, even from a briefing, or resume. In a pause, `r` restarts the day |
+| `e` | End a day that's already lost, and open the exit book |
 | Enter | Leave a briefing or the exit book |
 | `q` | Quit. While you're mowing, the first press only pauses |
 
@@ -25,6 +26,7 @@ Letters work in either case.
 - Each has a habit: left wall, right wall, chaser, strider, loner or explorer. The briefing explains them. Anyone who can see the exit down a straight lane heads for it.
 - The list beside the map has each visitor's clock, and when they'd get out if the mower vanished now. A face says whether that would leave them bored `:|`, delighted `:)` or stranded `:(`. Watch it change as you cut.
 - Delight the day's quota to go on, from Monday to Saturday. Each day brings a new habit.
+- Once too many guests are bored or stranded for the quota to be met, a line under the map says so. Mow on, or press `e` to go straight to the exit book. Guests who haven't come yet stay home, and those inside finish their visits as if you'd stopped steering.
 
 Let the corn pen in someone who's early. People won't pass the mower, so you can also guard a lane with it.
 
@@ -49,23 +51,26 @@ These hold for any maze, guests, keys and routes. They count in ticks, and stop 
 - A visitor sees just what's in four straight, open lines. On every fourth tick of their visit, they take one step: toward the exit if they see it, or else along a way that their habit likes best. They only stand still if they're shut in, and never step into corn.
 - The exit never shuts: whoever is next to it walks out with their next step.
 - Two visitors with the same habit, place, facing and view take the same step, whatever else is on their farms.
-- Every guest on the day's list comes in at their time, and is out at most 100 ticks after five quarters of their wish. Nobody is fetched sooner.
+- Unless you end the day first, every guest on its list comes in at their time. Whoever comes in is out at most 100 ticks after five quarters of their wish. Nobody is fetched sooner.
 - The book has exactly one line for each guest who's out, with the exact ticks from entry to exit. It says bored just when that's under three quarters of their wish, and stranded just when it's over five quarters. A visit earns three stars just when it's within a twentieth of the wish, two within an eighth, and one within a quarter.
-- A day closes just when all of its guests are in the book. Leaving the book leads to the next day just when the quota was delighted. A day that follows the book or a restart begins with the maze and guests of its own seed and day.
+- A day closes just when all of its guests are in the book or have stayed home. Leaving the book leads to the next day just when the quota was delighted. A day that follows the book or a restart begins with the maze and guests of its own seed and day.
+- While you're mowing or paused, a day is called lost just when its guests, less those who left bored or stranded or are stranded inside, are fewer than the quota. From then on, no steering, route or wait can win it, and nor can ending it.
+- Ending a day that isn't called lost changes nothing. Ending one that is closes it and drops the route. Just those who hadn't come in stay home, everyone who was inside is in the book, and its earlier lines are unchanged. How those inside finish their visits is only tested.
 - The visitor who's watched is the one that the player picked, while they're inside. No tick, turn or pause changes that pick, and picking again moves to someone else if there is anyone. Without such a pick, if anyone inside isn't yet stranded, it's the first of those who's due out.
 - The forecasts are always worked out from the maze as it is now. What they predict is only tested.
 - A route is an unbroken path along the lanes, from the mower to a crossing. A leg is refused just when the route has 40 or the leg would cross the fence.
 - A mower on a route takes its next cell whenever it's due to move, unless someone is there. Then the route ends, and names the last of them in the day's list. Having a route changes no visitor's step in that tick.
-- The preview comes true. If you resume and don't steer, the game stops on just the tick that it gives, for the reason that it gives, with the same mower, corn, visitors, book and forecasts. It's always worked out from the farm and the route as they are now. Its dots, and which cells it calls unreached, are only tested.
+- The preview comes true. If you resume, and don't steer or end the day, the game stops on just the tick that it gives, for the reason that it gives, with the same mower, corn, visitors, book and forecasts. It's always worked out from the farm and the route as they are now. Its dots, and which cells it calls unreached, are only tested.
 - Drawing, shortening and clearing a route change nothing else in the game. Once it's rubbed out, the day resumes with the same farm, remembered turns included.
 - Steering drops the route, and a tick with no route never pauses the game.
-- A tick, with its forecasts and its preview, always ends and never panics.
+- A tick, with its forecasts and its preview, always ends and never panics. The same goes for ending a day.
 
 The other proofs are about calls that return. They don't rule out a panic in setting up a day, drawing a route or drawing the screen, or show that cutting the first maze ends.
 
 ## What's only tested
 - Whole days against a plain model (src/model.tests), with random keys, random routes and crowds. That's what checks how a habit breaks a tie, steering, the way that the mower turns aside, where a route starts, how its unfinished legs are counted, and the exact times for crossing a cell and for regrowth.
-- The screen, read back and compared with that model at moments all through each day: the map, the colors, the dots, a preview's marks and its line, each guest's clock and forecast, the score and the exit book.
+- The screen, read back and compared with that model at moments all through each day: the map, the colors, the dots, a preview's marks and its line, the line for a lost day, each guest's clock and forecast, the score and the exit book.
+- Ending a lost day at a random moment, against the same model: the book, how many stayed home, and the list. The model also checks that a lost day that isn't ended plays and scores like any other.
 - That a full route keeps up with the keys and the clock (test/full_route.py).
 - The briefings, each key in both cases, the pause, the order that Tab goes in, and that a tick is a tenth of a second.
 - The first maze, the guest list, the numbers in the quotas, the order of the book, and carrying stars from day to day.
