@@ -44,31 +44,40 @@ While there's a route, the screen previews how it will end. The line under the m
 | `•` | The watched visitor's walk during the route, and for 12 seconds after it |
 
 ## What's proved
-These hold for any maze, guests, keys and routes. They count in ticks, and stop short of the screen and the real clock.
+These hold for any maze and guests, however you play. They count in ticks, of which the game runs ten a second. They're about the game behind the screen: what's drawn, what each key does and the real clock are only tested.
 
-- Corn never closes on a visitor or on the mower. A cell that nobody is on for 600 ticks is corn at the end of them, unless it's a gate.
+**The corn and the mower**
+- Corn never closes on a visitor or on the mower. Apart from the gates, a cell that nobody is on for 600 ticks is corn by then.
 - Within any three ticks, the mower moves to a neighboring cell. It stays on the lanes, and is never on the same cell as a visitor.
-- A visitor sees just what's in four straight, open lines. On every fourth tick of their visit, they take one step: toward the exit if they see it, or else along a way that their habit likes best. They only stand still if they're shut in, and never step into corn.
-- The exit never shuts: whoever is next to it walks out with their next step.
-- Two visitors with the same habit, place, facing and view take the same step, whatever else is on their farms.
-- Unless you end the day first, every guest on its list comes in at their time. Whoever comes in is out at most 100 ticks after five quarters of their wish. Nobody is fetched sooner.
-- The book has exactly one line for each guest who's out, with the exact ticks from entry to exit. It says bored just when that's under three quarters of their wish, and stranded just when it's over five quarters. A visit earns three stars just when it's within a twentieth of the wish, two within an eighth, and one within a quarter.
-- A day closes just when all of its guests are in the book or have stayed home. Leaving the book leads to the next day just when the quota was delighted. A day that follows the book or a restart begins with the maze and guests of its own seed and day.
-- While you're mowing or paused, a day is called lost just when its guests, less those who left bored or stranded or are stranded inside, are fewer than the quota. From then on, no steering, route or wait can win it, and nor can ending it.
-- Ending a day that isn't called lost changes nothing. Ending one that is closes it and drops the route. Just those who hadn't come in stay home, everyone who was inside is in the book, and its earlier lines are unchanged. How those inside finish their visits is only tested.
-- The visitor who's watched is the one that the player picked, while they're inside. No tick, turn or pause changes that pick, and picking again moves to someone else if there is anyone. Without such a pick, if anyone inside isn't yet stranded, it's the first of those who's due out.
-- The forecasts are always worked out from the maze as it is now. What they predict is only tested.
-- A route is an unbroken path along the lanes, from the mower to a crossing. A leg is refused just when the route has 40 or the leg would cross the fence.
-- A mower on a route takes its next cell whenever it's due to move, unless someone is there. Then the route ends, and names the last of them in the day's list. Having a route changes no visitor's step in that tick.
-- The preview comes true. If you resume, and don't steer or end the day, the game stops on just the tick that it gives, for the reason that it gives, with the same mower, corn, visitors, book and forecasts. It's always worked out from the farm and the route as they are now. Its dots, and which cells it calls unreached, are only tested.
-- Drawing, shortening and clearing a route change nothing else in the game. Once it's rubbed out, the day resumes with the same farm, remembered turns included.
-- Steering drops the route, and a tick with no route never pauses the game.
-- A tick, with its forecasts and its preview, always ends and never panics. The same goes for ending a day.
 
-The other proofs are about calls that return. They don't rule out a panic in setting up a day, drawing a route or drawing the screen, or show that cutting the first maze ends.
+**Visitors**
+- A visitor sees just what's in four straight, open lines. On every fourth tick of their visit, they take one step: toward the exit if they see it, or else along a way that their habit likes best. They only miss a step if they're shut in, and never step into corn.
+- The exit never shuts: whoever is next to it walks out with their next step.
+- Two visitors with the same habit, place, facing and view take the same step, whatever is out of their sight.
+- Every guest comes in at their time, unless you end the day first. Anyone who's still inside 100 ticks after five quarters of their wish is fetched out by the farmer, and nobody is fetched sooner.
+- The visitor whom you pick stays watched while they're inside, through any ticks, turns and pauses. Picking again moves to someone else, if there is anyone. With no pick, you watch whoever is due out first, of those inside who aren't yet stranded.
+- The forecasts are always worked out from the maze as it is now. What they predict is only tested.
+
+**The book and the day**
+- The book has exactly one line for each guest who's out, with the exact ticks from entry to exit. It says bored just when that's under three quarters of their wish, and stranded just when it's over five quarters. A visit earns three stars just when it's within a twentieth of the wish, two within an eighth, and one within a quarter.
+- A day closes just when all of its guests are in the book or have stayed home. You go on to the next day just when you've delighted the quota. A new or restarted day begins with the maze and guests of its own seed and day.
+- While you play, a day is called lost just when too few guests are left for the quota, once you take away those who left bored or stranded, or are stranded inside. From then on, nothing wins it, short of starting it again.
+- You can only end a day early once it's called lost. That closes it and drops the route. Just those who hadn't come in stay home, everyone who was inside gets a line in the book, and its earlier lines are unchanged. How those inside finish their visits is only tested.
+
+**Routes**
+- A route is an unbroken path along the lanes, from the mower to a crossing. It never has more than 40 legs or crosses the fence. That a leg is added whenever it fits, and leaves the earlier legs alone, is only tested.
+- A mower on a route takes its next cell whenever it's due to move, unless someone is there. Then the route ends and names them, or of several, the last in the list of guests.
+- Visitors know nothing of a route: their next step is the same with or without one.
+- The preview comes true. If you resume, and don't steer or end the day, the game stops on just the tick that it gives, for the reason that it gives, with the same mower, corn, visitors, book and forecasts. It's never out of date. Its dots, and which cells it calls unreached, are only tested.
+- Drawing, shortening and clearing a route change nothing else in the game. Once it's rubbed out, the day resumes just as it would have, remembered turns included.
+- Steering drops the route, and the game never pauses by itself without one.
+
+**Crashes and hangs**
+- A tick, with its forecasts and its preview, never crashes or hangs, and nor does ending a day.
+- That isn't proved of setting up a day, drawing a route or drawing the screen. The rules above hold as long as those finish.
 
 ## What's only tested
-- Whole days against a plain model (src/model.tests), with random keys, random routes and crowds. That's what checks how a habit breaks a tie, steering, the way that the mower turns aside, where a route starts, how its unfinished legs are counted, and the exact times for crossing a cell and for regrowth.
+- Whole days against a plain model (src/model.tests), with random keys, random routes and crowds. That's what checks how a habit breaks a tie, steering, the way that the mower turns aside, where a route starts, adding and taking off legs, how its unfinished legs are counted, and the exact times for crossing a cell and for regrowth.
 - The screen, read back and compared with that model at moments all through each day: the map, the colors, the dots, a preview's marks and its line, the line for a lost day, each guest's clock and forecast, the score and the exit book.
 - Ending a lost day at a random moment, against the same model: the book, how many stayed home, and the list. The model also checks that a lost day that isn't ended plays and scores like any other.
 - That a full route keeps up with the keys and the clock (test/full_route.py).
