@@ -3,6 +3,7 @@ import sockets { FakeSignals }
 import system { FakeEnv, FakeLog, FakeStdin, FakeStdout }
 import unix { FakeTerminal }
 import ./autopilot { Autopilot }
+import ./display { Screen }
 
 with Env = FakeEnv.new(),
   Log = FakeLog.new(),
@@ -66,4 +67,35 @@ test "the week after the last seed's can be played again with --seed" {
 test "there's no mowing on Sunday" {
   Env.arguments = ["--day", "sunday"]
   expect main() == 2
+}
+
+// Runs the game, types the keys, and returns what the terminal shows this long afterward.
+fn screen_after(term: Str, seed: Int, keys: Str, time: Duration = 1s) -> Screen {
+  run_as_written()
+  Env.vars["TERM"] = term
+  Env.arguments = ["--seed", "{seed}"]
+  Stdin.after(1s, keys)
+  Stdin.after(1s + time, "\x03")
+  expect main() == 130
+  display.played(Stdout.out)
+}
+
+const up_up_right = "\x1b[A\x1b[A\x1b[C"
+
+test "in 16 colors, a route can be seen" {
+  screen = screen_after(each("xterm", "screen", "linux"), 3, " {up_up_right}")
+  for (mark, count) in [("↑", 4), ("→", 1), ("@", 1)] {
+    expect screen.styles_on_map(mark).count(style => style.color != style.background) == count
+  }
+}
+
+test "in 16 colors, lanes can be told from corn" {
+  screen = screen_after(each("xterm", "screen", "linux"), 3, " {up_up_right}c ", 8s)
+  for glyph in [",", ".", "Ψ", "▓", "░"] {
+    styles = screen.styles_on_map(glyph)
+    expect not styles.is_empty() and styles.all(style => style.color != style.background)
+  }
+
+  corn = screen.styles_on_map("Ψ▓").map(style => style.background)
+  expect screen.styles_on_map(",.;░").all(style => not corn.has(style.background))
 }

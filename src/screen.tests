@@ -3,6 +3,7 @@
 import random
 import extra/tui { Color, Style }
 import ./app { App, Seed }
+import ./display { Screen, read_back }
 import ./grid { Heading }
 import ./model { Cell, Model, Person }
 import ./player { Player }
@@ -55,30 +56,7 @@ fn Game.press_tab(edit self) {
   @chosen = inside[((inside.find(current) else panic("they're inside")) + 1) % inside.size]
 }
 
-type Screen { rows: List<List<(Char, Style)>> }
-
 fn Game.look(edit self) -> Screen { read_back(@player.frame()) }
-
-fn read_back(frame: tui.Frame) -> Screen {
-  rows = frame.runs().map(runs => {
-    var row = runs.flat_map(run => run.text.char_list().map(char => (char, run.style)))
-    row.grow_to(80, (' ', Style {}))
-    row
-  })
-
-  Screen { rows }
-}
-
-fn Screen.text(self, row: Int, from: Int, to: Int) -> Text {
-  @rows[row][from..to].map(((char, _)) => "{char}").join("")
-}
-
-// Returns the text with one space between its words.
-fn Screen.words(self, row: Int, from: Int = 0, to: Int = 80) -> Text {
-  @text(row, from, to).words().list().join(" ")
-}
-
-fn Screen.style(self, row: Int, column: Int) -> Style { @rows[row][column].1 }
 
 // The map starts on the second row, with two characters for each cell.
 fn Screen.glyphs(self, cell: Cell) -> Text { @text(cell.y + 1, 2 * cell.x, 2 * cell.x + 2) }
