@@ -1,12 +1,14 @@
 // Someone at the keyboard, for the tests. A Session runs the view with no terminal.
+import colors { ColorSupport }
 import extra/term_ui as ui
 import extra/tui
 import ./app { App, Seed }
+import ./display { Screen }
 import ./ticks
 import ./view
 import ./week { Day }
 
-pub data Player { app: App, session: ui.Session }
+pub data Player { app: App, session: ui.Session, palette: ColorSupport = :ansi256 }
 
 pub fn Player.at_briefing(day: Day, seed: Seed = 1) -> Player {
   var player = Player { app: App.new(seed, day), session: ui.Session.new((80, 24)) }
@@ -27,6 +29,9 @@ pub fn Player.frame(edit self) -> tui.Frame {
 }
 
 pub fn Player.screen(edit self) -> Text { @frame().text() }
+
+// Returns the screen in the colors that this player's terminal has.
+pub fn Player.look(edit self) -> Screen { display.shown(@frame(), @palette) }
 
 pub fn Player.press(edit self, keys: Str) {
   @session.send_keys(keys)

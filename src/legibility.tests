@@ -1,0 +1,82 @@
+// Whatever happens in a day, it can be read on each kind of terminal.
+import colors
+import random
+import ./app { Seed }
+import ./display { Monitor, Screen, monitors }
+import ./farm { Farm }
+import ./grid { Heading }
+import ./player { Player }
+import ./week { Day }
+
+// Plays a day by random routes. Returns the player at the briefing, on some of the previews and
+// their ends, and at the exit book.
+fn tour(day: Day, seed: Seed) -> List<Player> {
+  var player = Player.at_briefing(day, seed), rng = random.new(seed), stops = List<Player>()
+  stops.push(player)
+  while player.app.phase is not :closed {
+    is_stop = rng.chance(0.2)
+    if is_stop { stops.push(player) }
+    player.app.pause()
+    for _ in 0..=rng.below(40) { player.app.add_leg(Heading.all[rng.below(4)]) }
+    if is_stop { stops.push(player) }
+    player.app.carry_on()
+    while player.app.phase is :mowing and player.app.preview is not none { player.app.tick() }
+  }
+
+  stops + [player]
+}
+
+fn expect_no_hidden_characters(screen: Screen, monitor: Monitor) {
+  for row in screen.rows {
+    for (char, style) in row {
+      (ink, paper) = monitor.colors(style)
+      expect char == ' ' or ink != paper
+    }
+  }
+}
+
+// Expects corn, lanes, and the mower with its route to have no background in common.
+fn expect_clear_map(screen: Screen, monitor: Monitor, farm: Farm) {
+  var corn = Set<Int>(), lanes = Set<Int>(), machinery = Set<Int>()
+  for spot in grid.all_spots().filter(spot => not spot.is_fence()) {
+    for (char, style) in screen.rows[spot.y + 1][2 * spot.x..2 * spot.x + 2] {
+      paper = monitor.colors(style).1
+      if "▲►▼◄↑→↓←×@".contains("{char}") {
+        _ = machinery.add(paper)
+      } else if farm.maze.corn.is_open(spot) {
+        _ = lanes.add(paper)
+      } else if "Ψ▓•".contains("{char}") {
+        _ = corn.add(paper)
+      }
+    }
+  }
+
+  expect not corn.has_any(lanes)
+  expect not machinery.is_empty() and not machinery.has_any(corn.union(lanes))
+}
+
+test "in 256 colors or 16, nothing is hidden, and lanes, corn and routes differ" (
+  day: Day,
+  seed: Seed,
+) {
+  set_time_limit(120s)
+  var stops = tour(day, seed)
+  for edit player in stops {
+    for palette in [colors.ColorSupport.ansi256, :ansi16] {
+      player.palette = palette
+      screen = player.look()
+      for monitor in monitors {
+        expect_no_hidden_characters(screen, monitor)
+        if player.app.phase is :briefing | :closed { continue }
+        expect_clear_map(screen, monitor, player.app.farm)
+
+        // With so few colors, none is there for its shade. WCAG asks this much of a graphic.
+        if palette is :ansi16 {
+          expect screen.rows[1..20].all(
+            row => row[..55].all(((_, style)) => monitor.contrast(style) >= 3.0)
+          )
+        }
+      }
+    }
+  }
+}
