@@ -14,6 +14,7 @@
 8. Drawing a route and rubbing it out changes nothing in the day, not even a remembered turn.
 9. The game never calls a day lost, or lets the player end it early, while it could still be won.
 10. Calling a day lost changes nothing in it. Unless the player ends it, every guest comes in, and it plays and scores as any other day does.
+11. In 256 colors, 16 or none, the player can tell lanes from corn, see the route and read each verdict.
 
 ## Other rules
 - Lanes run along every second row and column. The corn between them can't be cut, and the mower can't leave by a gate.
@@ -37,6 +38,8 @@
 - The list rounds a visitor's clock and forecast down to whole seconds, and its colors and verdicts go by the exact ticks. "No way out" means that the farmer would come first.
 - Where visitors share a cell, the map shows the one who came in last, with a `+` in place of the way that they face.
 - Corn that can never be cut looks different from corn on a lane. That, a shared cell, a forecast's verdict and a route's marks are all clear without color.
+- In 256 colors or 16, no character has the color that's behind it. An open lane never has the background of standing corn, and the mower and the route's marks have neither's.
+- In 16 colors, lanes are white and corn is green, so only a lane's characters say how soon it will close.
 - Nothing of the last entries or the steering help shows beneath the exit book. After a lost day, it offers "try again".
 - The steering help doesn't show beneath a briefing.
 - No time passes in a pause, on a page, or while the terminal is too small. In that last case, `q` quits at once.

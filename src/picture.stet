@@ -1,4 +1,5 @@
 // Draws the farm from above. A cell is two characters wide, so that it looks square.
+import colors { ColorSupport }
 import extra/tui { Color, Frame, Style }
 import ./book { Guest, Verdict }
 import ./farm { Farm }
@@ -6,6 +7,7 @@ import ./field { Field }
 import ./grid { Heading, Spot }
 import ./maze { Maze }
 import ./mower { Mower }
+import ./paint { Paint }
 import ./ticks
 import ./visit { Visit }
 
@@ -14,18 +16,12 @@ pub const height = grid.rows
 
 // How a cell looks when it has at least `seconds_left` before the corn closes it. Each stage has
 // its own characters too, for terminals without color. None is a letter, since those are visitors.
-table Stage | seconds_left: Int | glyphs: Str | ink: u8 | ground: u8 {
-  bare      | 25                | "  "        | 0       | 180
-  sprouting | 10                | " ."        | 64      | 144
-  knee_high | 4                 | ",,"        | 28      | 107
-  closing   | 0                 | ";;"        | 22      | 70
+table Stage | seconds_left: Int | glyphs: Str | paint: Paint {
+  bare      | 25                | "  "        | :bare
+  sprouting | 10                | " ."        | :sprouting
+  knee_high | 4                 | ",,"        | :knee_high
+  closing   | 0                 | ";;"        | :closing
 }
-
-const fence_style = Style { color: :numbered(137), background: :numbered(58) }
-const thicket_style = Style { color: :numbered(233), background: :numbered(22) }
-pub const gate_style = Style { color: :numbered(16), background: :numbered(220), bold: true }
-const mower_style = Style { color: :numbered(231), background: :numbered(160), bold: true }
-const clippings_style = Style { color: :numbered(160), background: :numbered(180) }
 
 fn stage_at(corn: Field, spot: Spot) -> Stage {
   seconds = ticks.seconds(corn.clearance(spot))
@@ -37,21 +33,21 @@ fn put(edit frame: Frame, spot: Spot, glyphs: Str, style: Style) {
 }
 
 // `walk` is the cells to mark with dots.
-pub fn draw(edit frame: Frame, farm: Farm, walk: Set<Spot>) {
-  draw_field(edit frame, farm.maze.corn, walk)
-  draw_mower(edit frame, farm.mower, farm.maze.corn)
-  for visit in farm.maze.visits { draw_visitor(edit frame, visit, farm.maze) }
+pub fn draw(edit frame: Frame, farm: Farm, walk: Set<Spot>, palette: ColorSupport) {
+  draw_field(edit frame, farm.maze.corn, walk, palette)
+  draw_mower(edit frame, farm.mower, farm.maze.corn, palette)
+  for visit in farm.maze.visits { draw_visitor(edit frame, visit, farm.maze, palette) }
 }
 
-fn draw_field(edit frame: Frame, corn: Field, walk: Set<Spot>) {
+fn draw_field(edit frame: Frame, corn: Field, walk: Set<Spot>, palette: ColorSupport) {
   for spot in grid.all_spots() {
     if spot.is_fence() {
-      put(edit frame, spot, fence_glyphs(spot), fence_style)
+      put(edit frame, spot, fence_glyphs(spot), Paint.fence.style(palette))
     } else if not spot.is_lane() {
-      put(edit frame, spot, "▓▓", thicket_style)
+      put(edit frame, spot, "▓▓", Paint.thicket.style(palette))
     } else if corn.is_open(spot) {
       stage = stage_at(corn, spot)
-      style = Style { color: :numbered(stage.ink), background: :numbered(stage.ground) }
+      style = stage.paint.style(palette)
       if walk.has(spot) {
         put(edit frame, spot, "• ", Style { ..style, color: :numbered(16) })
       } else {
@@ -59,14 +55,14 @@ fn draw_field(edit frame: Frame, corn: Field, walk: Set<Spot>) {
       }
     } else if walk.has(spot) {
       // In a preview, they may walk where the mower has yet to cut.
-      put(edit frame, spot, "•Ψ", Style { color: :numbered(231), background: :numbered(22) })
+      put(edit frame, spot, "•Ψ", Paint.dot_on_corn.style(palette))
     } else {
-      put(edit frame, spot, "ΨΨ", Style { color: stalk_color(spot), background: :numbered(22) })
+      put(edit frame, spot, "ΨΨ", stalk_paint(spot).style(palette))
     }
   }
 
-  put(edit frame, corn.gates.entrance, "IN", gate_style)
-  put(edit frame, corn.gates.exit, "OUT", gate_style)
+  put(edit frame, corn.gates.entrance, "IN", Paint.gate.style(palette))
+  put(edit frame, corn.gates.exit, "OUT", Paint.gate.style(palette))
 }
 
 fn fence_glyphs(spot: Spot) -> Str {
@@ -82,11 +78,11 @@ fn fence_glyphs(spot: Spot) -> Str {
 }
 
 // Mottles the standing corn, with a ripe stalk here and there.
-fn stalk_color(spot: Spot) -> Color {
+fn stalk_paint(spot: Spot) -> Paint {
   match (spot.x * spot.x + 3 * spot.y * spot.y + 5 * spot.x * spot.y + spot.y) % 11 {
-    0 => :numbered(142)
-    1..=3 => :numbered(64)
-    else => :numbered(28)
+    0 => :ripe_stalk
+    1..=3 => :pale_stalk
+    else => :dark_stalk
   }
 }
 
@@ -97,24 +93,31 @@ table mower_glyphs(heading: Heading) -> Str {
   :west  => "◄◄"
 }
 
-fn draw_mower(edit frame: Frame, mower: Mower, corn: Field) {
+fn draw_mower(edit frame: Frame, mower: Mower, corn: Field, palette: ColorSupport) {
   // Before its first move, the corn behind it may still be standing.
-  if corn.is_open(mower.behind) { put(edit frame, mower.behind, "░░", clippings_style) }
-  put(edit frame, mower.at, mower_glyphs(mower.heading), mower_style)
+  if corn.is_open(mower.behind) {
+    put(edit frame, mower.behind, "░░", Paint.clippings.style(palette))
+  }
+
+  put(edit frame, mower.at, mower_glyphs(mower.heading), Paint.mower.style(palette))
 }
 
+// In 16 colors, the nearest to these are bright cyan, yellow and magenta.
 pub table verdict_color(verdict: Verdict) -> Color {
   :bored     => :numbered(39)
   :delighted => :numbered(226)
-  :stranded  => :numbered(205)
+  :stranded  => :numbered(206)
 }
 
 // A visitor wears the color of what they'd write in the book if they got out now.
-pub fn visitor_style(guest: Guest, ticks_inside: Size) -> Style {
-  Style { color: :numbered(16), background: verdict_color(guest.verdict(ticks_inside)), bold: true }
+pub fn visitor_style(guest: Guest, ticks_inside: Size, palette: ColorSupport) -> Style {
+  background = verdict_color(guest.verdict(ticks_inside))
+
+  // Many 16-color terminals show bold black as gray.
+  Style { color: :numbered(16), background, bold: palette is not :ansi16 }
 }
 
-fn draw_visitor(edit frame: Frame, visit: Visit, maze: Maze) {
+fn draw_visitor(edit frame: Frame, visit: Visit, maze: Maze, palette: ColorSupport) {
   :inside(walker) = visit.stage else return
   initial = visit.guest.name[..1]
   glyphs = match walker.facing {
@@ -125,5 +128,6 @@ fn draw_visitor(edit frame: Frame, visit: Visit, maze: Maze) {
     :west => "<{initial}"
   }
 
-  put(edit frame, walker.at, glyphs, visitor_style(visit.guest, maze.now - visit.guest.arrival))
+  style = visitor_style(visit.guest, maze.now - visit.guest.arrival, palette)
+  put(edit frame, walker.at, glyphs, style)
 }

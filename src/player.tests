@@ -24,8 +24,9 @@ pub fn Player.new() -> Player {
 }
 
 pub fn Player.frame(edit self) -> tui.Frame {
+  palette = @palette
   edit app = @app
-  @session.render((edit provider) => with ui.View = edit provider { view.show(edit app) })
+  @session.render((edit provider) => with ui.View = edit provider { view.show(edit app, palette) })
 }
 
 pub fn Player.screen(edit self) -> Text { @frame().text() }

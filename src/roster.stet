@@ -1,4 +1,5 @@
 // Draws the list of the day's guests beside the map, with two rows for each.
+import colors { ColorSupport }
 import extra/tui { Frame, Style }
 import ./app { App }
 import ./book { Entry, Guest, Verdict }
@@ -13,7 +14,7 @@ const faint = Style { dim: true }
 // end of the route.
 type Outlook = forecast(Entry) | out(Entry)
 
-pub fn draw(edit frame: Frame, app: App) {
+pub fn draw(edit frame: Frame, app: App, palette: ColorSupport) {
   if app.preview is not none {
     frame.put(1, 0, "PREVIEW: at route's end", Style { bold: true, reverse: true })
   }
@@ -33,6 +34,7 @@ pub fn draw(edit frame: Frame, app: App) {
           guest,
           maze.now - guest.arrival,
           has_bar: outlook is :forecast(_),
+          palette: palette,
         )
       }
 
@@ -70,8 +72,15 @@ fn draw_arriving(edit frame: Frame, row: Int, guest: Guest, now: Size) {
   frame.put(1, row + 1, wait(guest, now), faint)
 }
 
-fn draw_inside(edit frame: Frame, row: Int, guest: Guest, ticks_inside: Size, has_bar: Bool) {
-  frame.put(1, row, guest.name.pad_end(4), picture.visitor_style(guest, ticks_inside))
+fn draw_inside(
+  edit frame: Frame,
+  row: Int,
+  guest: Guest,
+  ticks_inside: Size,
+  has_bar: Bool,
+  palette: ColorSupport,
+) {
+  frame.put(1, row, guest.name.pad_end(4), picture.visitor_style(guest, ticks_inside, palette))
   frame.put(6, row, guest.habit.title, Style {})
   put_at_end(edit frame, row, clock(guest, ticks_inside), Style { bold: true })
   if has_bar { draw_bar(edit frame, row + 1, guest, ticks_inside) }

@@ -66,7 +66,7 @@ fn verdict_shown(color: Color) -> Str? {
   match color {
     :numbered(39) => "bored"
     :numbered(226) => "delighted"
-    :numbered(205) => "stranded"
+    :numbered(206) => "stranded"
     else => none
   }
 }
@@ -494,7 +494,7 @@ test "the exit book has everyone once, in the order that they left, and says who
 // The page covers some of the list, so this draws the list alone.
 fn list_alone(app: App) -> Screen {
   var frame = tui.Frame.new((roster.width, 23))
-  roster.draw(edit frame, app)
+  roster.draw(edit frame, app, :ansi256)
   margin = List.filled(list_column, (' ', Style {}))
   Screen { rows: [margin + margin] + read_back(frame).rows.map(row => margin + row) }
 }

@@ -1,4 +1,5 @@
 // What the screen shows, and what each key does.
+import colors { ColorSupport }
 import extra/term_ui as ui
 import extra/tui { Key, Style }
 import ./app { App, Phase }
@@ -16,19 +17,22 @@ const height = 24
 const rows_under_map = 3
 
 // This runs again after every key or timer, so it changes the state only inside a handler.
-pub fn show(edit app: App) {
+pub fn show(edit app: App, palette: ColorSupport) {
   ui.with_size((columns, rows) => {
     if columns < width or rows < height {
       ui.text("The maze needs {width} columns and {height} rows. It waits while you make room.")
       if is_letter_pressed('q') { ui.quit() }
     } else {
-      ui.column(padding: ((columns - width) / 2, (rows - height) / 2), () => farm_screen(app))
+      ui.column(
+        padding: ((columns - width) / 2, (rows - height) / 2),
+        () => farm_screen(app, palette),
+      )
       controls(edit app)
     }
   })
 }
 
-fn farm_screen(app: App) {
+fn farm_screen(app: App, palette: ColorSupport) {
   delighted = week.delighted_count(app.farm.maze.book())
   ui.row(gap: 2, () => {
     ui.label(" MOWING THE LIVING MAZE", style: Style { color: :green, bold: true })
@@ -41,11 +45,11 @@ fn farm_screen(app: App) {
 
   ui.row(height: :fixed(picture.height), gap: 1, () => {
     ui.canvas(width: :fixed(picture.width), (edit frame) => {
-      picture.draw(edit frame, app.farm, app.watched_walk())
-      if app.preview is some(ahead) { marks.draw(edit frame, app.farm, app.route, ahead) }
+      picture.draw(edit frame, app.farm, app.watched_walk(), palette)
+      if app.preview is some(ahead) { marks.draw(edit frame, app.farm, app.route, ahead, palette) }
     })
 
-    ui.canvas(width: :fixed(roster.width), (edit frame) => roster.draw(edit frame, app))
+    ui.canvas(width: :fixed(roster.width), (edit frame) => roster.draw(edit frame, app, palette))
   })
 
   // The exit book's page has the entries and its own keys.
