@@ -1,4 +1,5 @@
 // Nothing is saved, so leaving in the middle of a day takes two different keys.
+import random
 import ./player { Player }
 
 const question = " Quit? The week isn't saved. Press y to quit, or carry on."
@@ -52,4 +53,64 @@ test "on a briefing and on the exit book, one q quits" {
   player.expect_nothing_from("y")
   player.press("q")
   expect player.session.has_quit()
+}
+
+// Every key that a pause uses, besides q and y.
+const pause_keys = [
+  "w", "a", "S", "d", "h", "j", "k", "L", "\x1b[A", "\x1b[B", "\x1b[C", "\x1b[D", "\x7f", "\x08",
+  "c", " ", "\r", "\t", "e", "r",
+]
+
+test "each of the pause's other keys takes the question away, and does its usual job" {
+  // The day is lost on tick 448, so e only ends it at the later of these.
+  var unasked = Player.at_briefing(:monday, 7)
+  unasked.press("\r")
+  for _ in 0..each(290, 450) { unasked.app.tick() }
+  unasked.press(" w")
+  for key in pause_keys {
+    var usual = copy unasked, asked = copy unasked
+    usual.press(key)
+    asked.press("q{key}")
+    expect not asked.session.has_quit() and asked.app == usual.app
+    expect asked.screen() == usual.screen()
+    asked.expect_nothing_from("y")
+  }
+}
+
+type Step = q | y | pause_key | unused_key | wait | resize
+
+fn Player.do_step(edit self, step: Step, has_room: Bool, edit rng: random.Rng) {
+  match step {
+    :q => @press(["q", "Q"][rng.below(2)])
+    :y => @press(["y", "Y"][rng.below(2)])
+    :pause_key => @press(pause_keys[rng.below(pause_keys.size)])
+    :unused_key => @press("n")
+    :wait => @wait(300ms)
+    :resize => @session.resize((if has_room { 79 } else { 80 }, 24))
+  }
+}
+
+test "with the maze in view, nothing quits but y in answer to q" (is_lost: Bool, seed: u32) {
+  set_time_limit(120s)
+  var player = Player.at_briefing(:monday, 7), rng = random.new(seed)
+  player.press("\r")
+  while is_lost and not player.app.is_out_of_reach() { player.app.tick() }
+
+  var is_asking = false, has_room = true
+  for _ in 0..60 {
+    step = Step.all[rng.below(Step.all.size)]
+    shows_maze = has_room and player.app.phase is :mowing | :paused
+    var later = copy player
+    later.do_step(step, has_room, edit rng)
+    expect later.session.has_quit()
+      == if shows_maze { is_asking and step is :y } else { step is :q }
+
+    // It goes on as if a key that quit hadn't been pressed.
+    if later.session.has_quit() { continue }
+    player = later
+    if step is :resize { has_room = not has_room }
+    if shows_maze and step is :q | :pause_key { is_asking = step is :q }
+    expect (player.last_row() == question) == (is_asking and has_room)
+    expect not is_asking or player.app.phase == :paused
+  }
 }
