@@ -15,6 +15,7 @@
 9. The game never calls a day lost, or lets the player end it early, while it could still be won.
 10. Calling a day lost changes nothing in it. Unless the player ends it, every guest comes in, and it plays and scores as any other day does.
 11. In 256 colors, 16 or none, the player can tell lanes from corn, see the route and read each verdict.
+12. While the player is mowing or paused, with the maze in view, `q` alone never quits.
 
 ## Other rules
 - Lanes run along every second row and column. The corn between them can't be cut, and the mower can't leave by a gate.
@@ -42,7 +43,13 @@
 - In 16 colors, lanes are white and corn is green, so only a lane's characters say how soon it will close.
 - Nothing of the last entries or the steering help shows beneath the exit book. After a lost day, it offers "try again".
 - The steering help doesn't show beneath a briefing.
-- No time passes in a pause, on a page, or while the terminal is too small. In that last case, `q` quits at once.
+- No time passes in a pause, on a page, or while the terminal is too small.
+
+### Quitting
+- While mowing or paused, `q` pauses, and the help line gives way to "Quit? The week isn't saved. Press y to quit, or carry on."
+- While that shows, `y` quits. At any other time, it does nothing.
+- Another `q`, a key that the pause doesn't use or a resize leaves the question standing. Any other key takes it away and does its usual job. That includes one with nothing to do, such as `e` on a day that isn't lost.
+- On a briefing, on the exit book and while the terminal is too small, `q` quits at once.
 
 ### Lost days
 - A day is lost once its guests, less those who've missed, are fewer than the quota. A guest has missed if the book has them bored or stranded, or if they're inside and already stranded. Forecasts and previews don't count.

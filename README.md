@@ -16,7 +16,7 @@ It needs 80 columns by 24 rows, and looks best in 256 colors. It saves nothing.
 | Space | Pause, even from a briefing, or resume. In a pause, `r` restarts the day |
 | `e` | End a day that's already lost, and open the exit book |
 | Enter | Leave a briefing or the exit book |
-| `q` | Quit. While you're mowing, the first press only pauses |
+| `q` | Quit. While you're mowing or paused, it pauses and asks first, and `y` quits |
 
 Letters work in either case.
 

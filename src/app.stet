@@ -26,6 +26,7 @@ pub type App {
   pub readonly route: Route = Route.new(),
   pub readonly preview: Preview? = none,
   pub readonly notice: Notice? = none,
+  pub readonly is_asking_to_quit: Bool = false,
   chosen: Int? = none,
   earlier_stars: Int = 0,
 }
@@ -199,6 +200,16 @@ pub fn App.pause(edit self) {
 
   if @phase is :briefing | :mowing { @phase = :paused }
 }
+
+// Pauses, and asks whether the player really means to quit.
+pub fn App.ask_to_quit(edit self) {
+  claim identical(self, App { ..old self, phase: @phase, is_asking_to_quit: @phase is :paused })
+
+  @pause()
+  @is_asking_to_quit = @phase is :paused
+}
+
+pub fn App.stop_asking(edit self) { @is_asking_to_quit = false }
 
 // Opens the exit book, if the day can't be won.
 pub fn App.end_lost_day(edit self) {

@@ -12,11 +12,11 @@ with Env = FakeEnv.new(),
   Stdout, Console = FakeStdout.new(),
   Terminal = FakeTerminal.new()
 
-test "q quits, and the terminal is put back" {
-  // If the q were lost, the program would rightly keep running.
+test "q and y quit, and the terminal is put back" {
+  // If the keys were lost, the program would rightly keep running.
   run_as_written()
   Stdin.after(1s, "\r")
-  Stdin.after(2s, "qq")
+  Stdin.after(2s, each("qy", " waqQayqY"))
   expect main() == 0 and Terminal.mode is :normal
   expect Stdout.out.contains("OUT")
 }

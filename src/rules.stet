@@ -130,6 +130,8 @@ pub type Event =
   | clear_route
   | watch_next
   | pause
+  | ask_to_quit
+  | stop_asking
   | resume
   | end_day
 
@@ -149,6 +151,8 @@ pub fn lost_day_is_never_won(take app: App, events: [Event]) -> Bool {
       :clear_route => app.clear_route()
       :watch_next => app.watch_next()
       :pause => app.pause()
+      :ask_to_quit => app.ask_to_quit()
+      :stop_asking => app.stop_asking()
       :resume => if app.phase is :paused { app.carry_on() }
       :end_day => app.end_lost_day()
     }

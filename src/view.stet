@@ -2,7 +2,7 @@
 import colors { ColorSupport }
 import extra/term_ui as ui
 import extra/tui { Key, Style }
-import ./app { App, Phase }
+import ./app { App }
 import ./grid { Heading }
 import ./marks
 import ./pages
@@ -61,7 +61,7 @@ fn farm_screen(app: App, palette: ColorSupport) {
     for line in lines { ui.label(line, style: Style { bold: true }) }
   })
 
-  if app.phase is not :briefing { help_line(app.phase) }
+  if app.phase is not :briefing { help_line(app) }
 }
 
 // There's at most one for each of the rows under the map.
@@ -96,9 +96,14 @@ fn status_lines(app: App) -> List<Text> {
 fn name_of(app: App, place: Int) -> Str { app.farm.maze.visits[place].guest.name }
 
 // A pause leaves the map in view, so that the player can plan.
-fn help_line(phase: Phase) {
-  if phase is :paused {
-    help = " Paused  Arrows draw  Bksp undo  c clear  Space go  Tab watch  r restart  q quit"
+fn help_line(app: App) {
+  if app.phase is :paused {
+    help = if app.is_asking_to_quit {
+      " Quit? The week isn't saved. Press y to quit, or carry on."
+    } else {
+      " Paused  Arrows draw  Bksp undo  c clear  Space go  Tab watch  r restart  q quit"
+    }
+
     ui.label(help.pad_end(width), style: Style { reverse: true })
   } else {
     help = " Arrows, WASD or HJKL steer   Tab watch another   Space pause and plan   q quit"
@@ -113,9 +118,8 @@ fn controls(edit app: App) {
       if pressed_heading() is some(heading) { app.steer(heading) }
       if ui.is_pressed(:tab) { app.watch_next() }
       if is_letter_pressed('e') { app.end_lost_day() }
-
-      // Q is next to W and A, so a slip of the finger only pauses.
-      if ui.is_pressed(:char(' ')) or is_letter_pressed('q') { app.pause() }
+      if ui.is_pressed(:char(' ')) { app.pause() }
+      if is_letter_pressed('q') { app.ask_to_quit() }
     }
     :briefing => page(app.day.title, margin: 0, () => {
       pages.briefing(app)
@@ -123,22 +127,40 @@ fn controls(edit app: App) {
       page_keys(edit app, "start the mower")
     })
     :paused => {
-      if pressed_heading() is some(heading) { app.add_leg(heading) }
+      if handle_pause_key(edit app) { app.stop_asking() }
 
-      // Some terminals send Ctrl-H for Backspace.
-      if ui.is_pressed(:backspace) or ui.is_pressed(:char('h'), mods: :ctrl) { app.remove_leg() }
-      if is_letter_pressed('c') { app.clear_route() }
-      if ui.is_pressed(:char(' ')) or ui.is_pressed(:enter) { app.carry_on() }
-      if ui.is_pressed(:tab) { app.watch_next() }
-      if is_letter_pressed('e') { app.end_lost_day() }
-      if is_letter_pressed('r') { app.restart_day() }
-      if is_letter_pressed('q') { ui.quit() }
+      // Q is next to W and A, so a slip of the finger only asks.
+      if is_letter_pressed('q') { app.ask_to_quit() }
+      if app.is_asking_to_quit and is_letter_pressed('y') { ui.quit() }
     }
     :closed => page("{app.day.title}'s exit book", margin: 1, () => {
       pages.exit_book(app)
       page_keys(edit app, if app.is_won() { "go on" } else { "try again" })
     })
   }
+}
+
+// Returns whether one of these keys was pressed. Some terminals send Ctrl-H for Backspace.
+fn handle_pause_key(edit app: App) -> Bool {
+  if pressed_heading() is some(heading) {
+    app.add_leg(heading)
+  } else if ui.is_pressed(:backspace) or ui.is_pressed(:char('h'), mods: :ctrl) {
+    app.remove_leg()
+  } else if is_letter_pressed('c') {
+    app.clear_route()
+  } else if ui.is_pressed(:char(' ')) or ui.is_pressed(:enter) {
+    app.carry_on()
+  } else if ui.is_pressed(:tab) {
+    app.watch_next()
+  } else if is_letter_pressed('e') {
+    app.end_lost_day()
+  } else if is_letter_pressed('r') {
+    app.restart_day()
+  } else {
+    return false
+  }
+
+  true
 }
 
 fn page(title: Str, margin: Size, children: fn()) {

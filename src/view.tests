@@ -1,3 +1,4 @@
+import ./app { Phase }
 import ./autopilot { Autopilot }
 import ./player { Player }
 
@@ -52,7 +53,7 @@ test "on every screen, each letter does the same with Caps Lock on" {
   var player = Player.at_briefing(:monday)
   phase = each(Phase.all)
   if phase is not :briefing { player.press("\r") }
-  if phase is :paused { player.press(" ") }
+  if phase is :paused { player.press(each(" ", "q")) }
   while phase is :closed and player.app.phase is :mowing { player.app.tick() }
 
   // The mower starts eastward, so a first turn is needed for east to be a change.
@@ -143,14 +144,6 @@ test "in a pause, Tab still picks another visitor, and Enter mows on" {
   expect player.app.phase == :mowing and player.screen().contains("►Bram")
   player.press(" ")
   expect player.screen().contains("►Bram")
-}
-
-test "q pauses first, and quits from there" {
-  var player = Player.new()
-  player.press("q")
-  expect not player.session.has_quit()
-  player.press("q")
-  expect player.session.has_quit()
 }
 
 test "the day can be restarted from a pause" {
