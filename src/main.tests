@@ -99,3 +99,16 @@ test "in 16 colors, lanes can be told from corn" {
   corn = screen.styles_on_map("Ψ▓").map(style => style.background)
   expect screen.styles_on_map(",.;░").all(style => not corn.has(style.background))
 }
+
+test "a delighted forecast is yellow, and can be read on a white terminal and a black one" {
+  (term, yellow) = each(("xterm-256color", u8(226)), ("xterm", 11))
+  screen = screen_after(term, 2, " dddddssd")
+  expect screen.text(3, 68, 80) == "out at 32 :)"
+  for (_, style) in screen.rows[3][68..80] {
+    expect style.color == :numbered(yellow)
+    expect display.monitors.all(monitor => monitor.contrast(style) >= 4.5)
+  }
+
+  // Nobody is watched yet, so Ada's letter has no dot beside it.
+  expect screen.text(2, 2, 4) == "a "
+}
