@@ -1,10 +1,13 @@
 // Whatever happens in a day, it can be read on each kind of terminal.
 import colors
 import random
+import extra/tui
 import ./app { Seed }
+import ./book { Verdict }
 import ./display { Monitor, Screen, monitors }
 import ./farm { Farm }
 import ./grid { Heading }
+import ./picture
 import ./player { Player }
 import ./week { Day }
 
@@ -76,6 +79,33 @@ test "in 256 colors or 16, nothing is hidden, and lanes, corn and routes differ"
             row => row[..55].all(((_, style)) => monitor.contrast(style) >= 3.0)
           )
         }
+      }
+    }
+  }
+}
+
+// Returns the colors that this terminal is sent for the three verdicts.
+fn verdict_colors(palette: colors.ColorSupport) -> List<tui.Color> {
+  Verdict.all.map(verdict => {
+    var frame = tui.Frame.new((1, 1))
+    frame.put(0, 0, "x", tui.Style { color: picture.verdict_color(verdict) })
+    display.shown(frame, palette).style(0, 0).color
+  })
+}
+
+test "whatever has a verdict's color can be read, on a white terminal too" (day: Day, seed: Seed) {
+  set_time_limit(120s)
+  var stops = tour(day, seed)
+  for palette in [colors.ColorSupport.ansi256, :ansi16] {
+    inks = verdict_colors(palette)
+    expect Set.of(inks.map(ink => monitors[0].colors(tui.Style { color: ink }))).size == 3
+    for edit player in stops {
+      player.palette = palette
+      written =
+        player.look().rows.flat_map(row => row.filter(((_, style)) => inks.has(style.color)))
+      expect not written.is_empty() or player.app.phase is :mowing | :paused
+      for (_, style) in written {
+        expect not style.dim and monitors.all(monitor => monitor.contrast(style) >= 4.5)
       }
     }
   }
