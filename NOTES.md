@@ -40,7 +40,8 @@
 - Where visitors share a cell, the map shows the one who came in last, with a `+` in place of the way that they face.
 - Corn that can never be cut looks different from corn on a lane. That, a shared cell, a forecast's verdict and a route's marks are all clear without color.
 - In 256 colors or 16, no character has the color that's behind it. An open lane never has the background of standing corn, and the mower and the route's marks have neither's.
-- In 16 colors, lanes are white and corn is green, so only a lane's characters say how soon it will close.
+- Whatever is written in a verdict's color is on black, even on a white terminal. In 256 colors its contrast is at least 4.5 to 1, even where the exit book dims the list by a third.
+- In 16 colors, lanes are white and corn is green, so only a lane's characters say how soon it will close. The verdicts are bright cyan, yellow and magenta.
 - Nothing of the last entries or the steering help shows beneath the exit book. After a lost day, it offers "try again".
 - The steering help doesn't show beneath a briefing.
 - No time passes in a pause, on a page, or while the terminal is too small.

@@ -79,21 +79,24 @@ fn Monitor.rgb(self, number: Int) -> Int {
   levels[cube / 36] * 0x10000 + levels[cube / 6 % 6] * 0x100 + levels[cube % 6]
 }
 
-// Returns the color of a character and the one behind it. Bold brightens the first eight colors.
+// Returns the color of a character and the one behind it. Bold brightens the first eight colors,
+// and dim takes off a third, as in xterm.
 pub fn Monitor.colors(self, style: Style) -> (Int, Int) {
   ink = number_of(style.color).map(n => @rgb(if style.bold and n < 8 { n + 8 } else { n }))
     else @ink
   paper = number_of(style.background)
       .map(n => @rgb(if n < 16 and not @has_bright_backgrounds { n % 8 } else { n }))
     else @paper
-  if style.reverse { (paper, ink) } else { (ink, paper) }
+  lit = if style.dim { channels(ink).map(part => part * 2 / 3) } else { channels(ink) }
+  shade = lit[0] * 0x10000 + lit[1] * 0x100 + lit[2]
+  if style.reverse { (paper, shade) } else { (shade, paper) }
 }
 
+fn channels(rgb: Int) -> List<Int> { [rgb / 0x10000, rgb / 0x100 % 256, rgb % 256] }
+
 fn luminance(rgb: Int) -> F64 {
-  [red, green, blue] = [rgb / 0x10000, rgb / 0x100 % 256, rgb % 256].map(
-    part => colors.srgb_to_linear(F64(part) / 255.0)
-  ) else panic("there are three")
-  0.2126 * red + 0.7152 * green + 0.0722 * blue
+  light = channels(rgb).map(part => colors.srgb_to_linear(F64(part) / 255.0))
+  0.2126 * light[0] + 0.7152 * light[1] + 0.0722 * light[2]
 }
 
 // This is WCAG's ratio, which goes from 1 for a color on itself to 21 for black on white.

@@ -6,7 +6,7 @@ import ./farm { Farm }
 import ./grid { Heading, Spot }
 import ./maze { Maze }
 import ./paint { Paint }
-import ./picture { verdict_color }
+import ./picture { verdict_style }
 import ./preview { Preview }
 import ./route { Route }
 
@@ -62,8 +62,7 @@ fn draw_letters(
   for index, guest in guests.first_items(room) {
     stands_for_several = index == room - 1 and guests.size > room
     glyph = if stands_for_several { "+" } else { guest.name[..1].lower_ascii() }
-    color = verdict_color(guest.verdict(later.now - guest.arrival))
-    style = Style { color, background: :numbered(16), bold: true }
+    style = Style { ..verdict_style(guest.verdict(later.now - guest.arrival)), bold: true }
     frame.put(2 * spot.x + 2 - room + index, spot.y, glyph, style)
   }
 }

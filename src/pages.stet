@@ -3,8 +3,8 @@ import extra/term_ui as ui
 import extra/tui { Run, Style }
 import ./app { App }
 import ./book { Entry }
-import ./picture
-import ./roster { face, stars, verdict_style }
+import ./picture { verdict_style }
+import ./roster { face, stars }
 import ./ticks
 import ./week
 
@@ -48,7 +48,7 @@ pub fn briefing(app: App) {
 fn verdict_run(verdict: book.Verdict) -> Run {
   Run {
     text: "{verdict.name} {face(verdict)}",
-    style: Style { color: picture.verdict_color(verdict), bold: true },
+    style: Style { ..verdict_style(verdict), bold: true },
   }
 }
 
@@ -90,7 +90,7 @@ fn book_line(entry: Entry) {
       Run { text: "{guest.name.pad_end(4)} {times}  " },
       Run {
         text: "{entry.verdict().name.pad_end(9)} {stars(entry).pad_end(3)}",
-        style: verdict_style(entry),
+        style: verdict_style(entry.verdict()),
       },
       Run { text: "  \"{remark(entry)}\"", style: Style { italic: true } },
     ],

@@ -102,11 +102,17 @@ fn draw_mower(edit frame: Frame, mower: Mower, corn: Field, palette: ColorSuppor
   put(edit frame, mower.at, mower_glyphs(mower.heading), Paint.mower.style(palette))
 }
 
-// In 16 colors, the nearest to these are bright cyan, yellow and magenta.
-pub table verdict_color(verdict: Verdict) -> Color {
-  :bored     => :numbered(39)
+// These are light enough to read on black even when the exit book dims the list behind it. In 16
+// colors, the nearest are bright cyan, yellow and magenta.
+table verdict_color(verdict: Verdict) -> Color {
+  :bored     => :numbered(81)
   :delighted => :numbered(226)
-  :stranded  => :numbered(206)
+  :stranded  => :numbered(212)
+}
+
+// The colors are too light for a white terminal, so they bring their own black background.
+pub fn verdict_style(verdict: Verdict) -> Style {
+  Style { color: verdict_color(verdict), background: :numbered(16) }
 }
 
 // A visitor wears the color of what they'd write in the book if they got out now.

@@ -3,7 +3,7 @@ import colors { ColorSupport }
 import extra/tui { Frame, Style }
 import ./app { App }
 import ./book { Entry, Guest, Verdict }
-import ./picture { verdict_color }
+import ./picture { verdict_style }
 import ./ticks
 
 pub const width = 24
@@ -42,7 +42,8 @@ pub fn draw(edit frame: Frame, app: App, palette: ColorSupport) {
     } else {
       draw_outside(edit frame, row, guest)
       if visit.entry() is some(entry) {
-        frame.put(1, row + 1, "{entry.verdict().name} {stars(entry)}", verdict_style(entry))
+        label = "{entry.verdict().name} {stars(entry)}"
+        frame.put(1, row + 1, label.trim(), verdict_style(entry.verdict()))
       } else if visit.stage is :stayed_home {
         frame.put(1, row + 1, "stayed home", faint)
       } else {
@@ -98,7 +99,7 @@ fn draw_outlook(edit frame: Frame, row: Int, outlook: Outlook) {
       (entry, "{ticks.exact_seconds(entry.ticks)}s {entry.verdict().name} {stars(entry)}")
   }
 
-  put_at_end(edit frame, row, label.trim(), verdict_style(entry))
+  put_at_end(edit frame, row, label.trim(), verdict_style(entry.verdict()))
 }
 
 fn put_at_end(edit frame: Frame, row: Int, text: Str, style: Style) {
@@ -111,7 +112,7 @@ fn draw_bar(edit frame: Frame, row: Int, guest: Guest, ticks_inside: Size) {
     moment: Size = guest.longest() * (cell + 1) / bar_width
     verdict = guest.verdict(moment)
     glyph = if moment <= ticks_inside { "■" } else if verdict is :delighted { "═" } else { "─" }
-    frame.put(1 + cell, row, glyph, Style { color: verdict_color(verdict) })
+    frame.put(1 + cell, row, glyph, verdict_style(verdict))
   }
 }
 
@@ -121,7 +122,5 @@ pub table face(verdict: Verdict) -> Str {
   :delighted => ":)"
   :stranded  => ":("
 }
-
-pub fn verdict_style(entry: Entry) -> Style { Style { color: verdict_color(entry.verdict()) } }
 
 pub fn stars(entry: Entry) -> Text { "*".repeat(entry.stars()) }

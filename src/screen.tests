@@ -64,9 +64,9 @@ fn Screen.glyphs(self, cell: Cell) -> Text { @text(cell.y + 1, 2 * cell.x, 2 * c
 // These are README.md's blue, yellow and pink.
 fn verdict_shown(color: Color) -> Str? {
   match color {
-    :numbered(39) => "bored"
+    :numbered(81) => "bored"
     :numbered(226) => "delighted"
-    :numbered(206) => "stranded"
+    :numbered(212) => "stranded"
     else => none
   }
 }
