@@ -175,3 +175,43 @@ test "e does nothing while the terminal is too small to show the line" {
   player.session.resize((79, 24))
   player.expect_e_to_do_nothing()
 }
+
+test "the page says that the last visit finished unseen, just under the entries" {
+  var player = mowing(:thursday, 0)
+  player.mow_until(990)
+  player.press("e")
+  expect player.page()[5].starts_with("Edie 60.0s") and player.page()[5].ends_with("stranded")
+  expect player.page()[6] == "The last visit finished unseen, with nobody steering."
+  expect not player.shows("home")
+}
+
+test "the page counts the unseen visits before those who stayed home, and it all fits" {
+  var player = mowing(:saturday, 9)
+  player.mow_until(771)
+  player.press("e")
+  page = player.page()
+  expect page[..5].map(row => row.cut(' ').0) == ["Ada", "Bram", "Cleo", "Edie", "Finn"]
+  expect page[..5].all(row => row.ends_with("bored"))
+  expect page[5].starts_with("Dev 48.0s") and page[6].starts_with("Gus 72.0s")
+  expect page[5..7].all(row => row.ends_with("delighted *"))
+  expect page[7..9]
+    == ["The last 2 visits finished unseen, with nobody steering.", "2 guests stayed home."]
+  expect player.shows("try again") and not player.shows("…")
+}
+
+test "nothing is said of unseen visits if nobody was inside, or the day closed by itself" {
+  var player = mowing(:monday, 7)
+  player.mow_until(each(450, 698))
+  player.press("e")
+  expect player.shows("try again") and not player.shows("unseen")
+}
+
+test "one attempt's unseen visits aren't put down to the next" {
+  var player = mowing(:monday, 7)
+  player.mow_until(530)
+  player.press("e")
+  expect player.shows("unseen")
+  player.press("\r\r")
+  player.mow_until(698)
+  expect player.shows("try again") and not player.shows("unseen")
+}
