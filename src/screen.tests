@@ -473,6 +473,16 @@ test "the list says when someone will be out, once the mower has cut them a way"
   expect game.look().words(3, list_column) == "■■■──════ out at 40 :)"
 }
 
+// Expects the page to own up to this many entries that the player didn't see come about.
+fn expect_true_unseen_line(screen: Screen, count: Int) {
+  rows = List.filled_by(24, row => screen.words(row, 1, 79))
+  expect rows.count(row => row.contains("unseen")) == min(count, 1)
+  if count == 0 { return }
+  last_entry = rows.find_last_where(row => row.contains("\"")) else panic("the book is blank")
+  visits = if count == 1 { "visit" } else { "{count} visits" }
+  expect rows[last_entry + 1] == "The last {visits} finished unseen, with nobody steering."
+}
+
 // Left alone on Monday, seed 1 delights one guest and seed 6 delights two, which is the quota.
 test "the exit book has everyone once, in the order that they left, and says who's hired" {
   (day, seed, outcome) = each(
@@ -484,6 +494,7 @@ test "the exit book has everyone once, in the order that they left, and says who
   while game.player.app.phase is :mowing { game.tick() }
   expect game.plain.people.all(person => person.has_gone)
   expect game.look().book_lines(1, 24) == signers(game.plain).map(person => book_line(person))
+  expect_true_unseen_line(game.look(), 0)
   screen = game.player.screen()
   expect screen.contains(outcome) and not screen.contains("steer")
 
@@ -513,11 +524,14 @@ test "whenever a lost day is ended, the book has just those who came in" (day: D
   if rng.chance(0.5) { game.resume() }
   game.expect_true_screen()
   came_in = game.plain.people.count(person => person.guest.arrival <= game.plain.now)
+  seen = signers(game.plain).map(person => book_line(person))
   game.player.press("e")
   game.plain.end_day()
 
   lines = game.look().book_lines(1, 24)
   expect lines.size == came_in and lines == signers(game.plain).map(person => book_line(person))
+  expect lines[..seen.size] == seen
+  expect_true_unseen_line(game.look(), came_in - seen.size)
   expect_true_heading(game.look(), game.plain, day, seed)
   expect_true_list(list_alone(game.player.app), game.plain, none)
   (screen, at_home) = (game.player.screen(), day.guests - came_in)
