@@ -1,7 +1,7 @@
 # Notes
 
 ## Open questions about the spec
-- **What becomes of guests who are inside when the player ends a lost day?** The ticket doesn't say, and none of its cases has one. Rules 4 to 6 need them to come out and be graded, so here they finish their visits in no real time, with the mower unsteered. The book can therefore show times that the player never saw. The other way would be to bring them out on that tick, and grade their time so far.
+None.
 
 ## Rules that must always hold
 1. Corn never closes on a visitor or on the mower.
@@ -59,6 +59,7 @@
 - While it shows, `e` drops any route and opens the exit book at once. At any other time, the key does nothing.
 - Guests who haven't come in by then stay home, and get no line in the book. The page says how many, if any did, and the list says "stayed home" in place of their countdown.
 - Guests who are inside finish their visits as they would if nobody steered and nobody else came in. They walk out or are fetched, and are graded, as usual.
+- If there were any, the line just under the entries says "The last visit finished unseen, with nobody steering.", or for several, "The last 2 visits finished unseen, with nobody steering."
 
 ### Routes
 - Space on a briefing opens the pause, before the first tick.

@@ -26,7 +26,7 @@ Letters work in either case.
 - Each has a habit: left wall, right wall, chaser, strider, loner or explorer. The briefing explains them. Anyone who can see the exit down a straight lane heads for it.
 - The list beside the map has each visitor's clock, and when they'd get out if the mower vanished now. A face says whether that would leave them bored `:|`, delighted `:)` or stranded `:(`. Watch it change as you cut.
 - Delight the day's quota to go on, from Monday to Saturday. Each day brings a new habit.
-- Once too many guests are bored or stranded for the quota to be met, a line under the map says so. Mow on, or press `e` to go straight to the exit book. Guests who haven't come yet stay home, and those inside finish their visits as if you'd stopped steering.
+- Once too many guests are bored or stranded for the quota to be met, a line under the map says so. Mow on, or press `e` to go straight to the exit book. Guests who haven't come yet stay home, and those inside finish their visits as if you'd stopped steering. The book says how many finished unseen.
 
 Let the corn pen in someone who's early. People won't pass the mower, so you can also guard a lane with it.
 

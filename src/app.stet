@@ -16,7 +16,8 @@ pub type Phase = briefing | mowing | paused | closed
 pub type Notice = refused(Refusal) | in_the_way(Int)
 
 // Visitors are known by their place in the day's list of visits. `chosen` is the one whom the
-// player last asked to watch.
+// player last asked to watch. `unseen_visits` is how many were inside when the player ended the
+// day.
 pub type App {
   pub readonly seed: Seed,
   pub readonly day: Day,
@@ -27,6 +28,7 @@ pub type App {
   pub readonly preview: Preview? = none,
   pub readonly notice: Notice? = none,
   pub readonly is_asking_to_quit: Bool = false,
+  pub readonly unseen_visits: Size = 0,
   chosen: Int? = none,
   earlier_stars: Int = 0,
 }
@@ -224,6 +226,7 @@ pub fn App.end_lost_day(edit self) {
   claim (@seed, @day, @earlier_stars) == (old @seed, old @day, old @earlier_stars)
 
   if not @is_out_of_reach() { return }
+  @unseen_visits = @farm.maze.inside().size
   @farm.close_early()
   @forecasts = forecast.look_ahead(@farm.maze)
   (@phase, @route, @preview, @notice) = (:closed, Route.new(), none, none)

@@ -57,6 +57,11 @@ pub fn exit_book(app: App) {
   entries = app.farm.maze.book()
   ui.column(() => {
     for entry in entries { book_line(entry) }
+    if app.unseen_visits > 0 {
+      visits = if app.unseen_visits == 1 { "visit" } else { "{app.unseen_visits} visits" }
+      ui.label("The last {visits} finished unseen, with nobody steering.")
+    }
+
     at_home = app.farm.maze.home_count()
     if at_home > 0 {
       ui.label("{at_home.with_noun("guest", "guests")} stayed home.")
