@@ -576,3 +576,13 @@ test "each briefing gives the quota, the colors, and the habit of everyone who's
     expect lines.has(if guest.habit == day.newcomer { "NEW {line}" } else { line })
   }
 }
+
+test "a small letter leaves room for a dot" {
+  var game = Game.new(:monday, 1)
+  for _ in 0..300 { game.tick() }
+  game.player.press(" \x1b[A")
+  screen = game.look()
+  for (x, y, glyphs) in [(1, 8, "b•"), (2, 1, "a•"), (1, 1, "•@"), (1, 2, "•↑"), (1, 3, "•↑")] {
+    expect screen.glyphs(Cell { x, y }) == glyphs
+  }
+}
