@@ -179,7 +179,14 @@ fn expected_marks(plain: Model, moments: [Model], cell: Cell) -> (Text?, Text?) 
 fn expect_true_cell(screen: Screen, plain: Model, moments: [Model], cell: Cell, route: Set<Cell>) {
   beneath = expected_glyphs(plain, cell, route).char_list()
   (left, right) = expected_marks(plain, moments, cell)
-  expect screen.glyphs(cell) == (left else "{beneath[0]}") + (right else "{beneath[1]}")
+  var halves: List<Text?> = [left, right]
+
+  // A dot comes after the letters and the route's mark, and is only left out if they fill the cell.
+  if beneath.has('•') and halves.find_where(half => half is none) is some(free) {
+    halves[free] = "•"
+  }
+
+  expect screen.glyphs(cell) == (halves[0] else "{beneath[0]}") + (halves[1] else "{beneath[1]}")
 }
 
 fn expect_true_map(screen: Screen, plain: Model, watched: Int?) {
