@@ -32,14 +32,27 @@ fn put(edit frame: Frame, spot: Spot, glyphs: Str, style: Style) {
   frame.put(2 * spot.x, spot.y, glyphs, style)
 }
 
-// `walk` is the cells to mark with dots.
-pub fn draw(edit frame: Frame, farm: Farm, walk: Set<Spot>, palette: ColorSupport) {
-  draw_field(edit frame, farm.maze.corn, walk, palette)
+// `walk` is the cells to mark with dots. On a `lettered` cell, a preview's letter will take the
+// left half, so the dot goes on the right.
+pub fn draw(
+  edit frame: Frame,
+  farm: Farm,
+  walk: Set<Spot>,
+  lettered: [Spot],
+  palette: ColorSupport,
+) {
+  draw_field(edit frame, farm.maze.corn, walk, lettered, palette)
   draw_mower(edit frame, farm.mower, farm.maze.corn, palette)
   for visit in farm.maze.visits { draw_visitor(edit frame, visit, farm.maze, palette) }
 }
 
-fn draw_field(edit frame: Frame, corn: Field, walk: Set<Spot>, palette: ColorSupport) {
+fn draw_field(
+  edit frame: Frame,
+  corn: Field,
+  walk: Set<Spot>,
+  lettered: [Spot],
+  palette: ColorSupport,
+) {
   for spot in grid.all_spots() {
     if spot.is_fence() {
       put(edit frame, spot, fence_glyphs(spot), Paint.fence.style(palette))
@@ -49,13 +62,15 @@ fn draw_field(edit frame: Frame, corn: Field, walk: Set<Spot>, palette: ColorSup
       stage = stage_at(corn, spot)
       style = stage.paint.style(palette)
       if walk.has(spot) {
-        put(edit frame, spot, "• ", Style { ..style, color: :numbered(16) })
+        glyphs = if lettered.has(spot) { " •" } else { "• " }
+        put(edit frame, spot, glyphs, Style { ..style, color: :numbered(16) })
       } else {
         put(edit frame, spot, stage.glyphs, style)
       }
     } else if walk.has(spot) {
       // In a preview, they may walk where the mower has yet to cut.
-      put(edit frame, spot, "•Ψ", Paint.dot_on_corn.style(palette))
+      glyphs = if lettered.has(spot) { "Ψ•" } else { "•Ψ" }
+      put(edit frame, spot, glyphs, Paint.dot_on_corn.style(palette))
     } else {
       put(edit frame, spot, "ΨΨ", stalk_paint(spot).style(palette))
     }
