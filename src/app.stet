@@ -36,8 +36,9 @@ pub type App {
   claim @farm.maze.visits.size == @day.guests
   claim (@phase is :closed) == @farm.maze.is_over()
 
-  // Nobody stays home from a day that's still going.
+  // Nobody stays home from a day that's still going, and none of its visits has finished unseen.
   claim @phase is :closed or @farm.maze.home_count() == 0
+  claim @phase is :closed or @unseen_visits == 0
 
   // The forecasts are never out of date.
   claim identical(@forecasts, forecast.look_ahead(@farm.maze))
@@ -93,6 +94,7 @@ spec fn App.is_redrawn(self, before: App) -> Bool {
     and identical(@forecasts, before.forecasts)
     and (@seed, @day, @phase) == (before.seed, before.day, before.phase)
     and (@chosen, @earlier_stars) == (before.chosen, before.earlier_stars)
+    and (@is_asking_to_quit, @unseen_visits) == (before.is_asking_to_quit, before.unseen_visits)
 }
 
 pub fn App.add_leg(edit self, heading: Heading) {
@@ -224,6 +226,11 @@ pub fn App.end_lost_day(edit self) {
   }
 
   claim (@seed, @day, @earlier_stars) == (old @seed, old @day, old @earlier_stars)
+
+  // It calls a visit unseen just when that guest was inside as the day was ended.
+  claim if @phase != old @phase {
+    @unseen_visits == (old @farm).maze.visits.count(visit => visit.stage is :inside(_))
+  }
 
   if not @is_out_of_reach() { return }
   @unseen_visits = @farm.maze.inside().size
