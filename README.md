@@ -6,7 +6,7 @@ A game for the terminal. You drive a mower that can't stop, through corn that gr
     tmp/main                          # a new week
     tmp/main --seed 3 --day friday    # a maze that you can play again
 
-It needs 80 columns by 24 rows, and looks best in 256 colors. It saves nothing.
+It needs 80 columns by 24 rows, and looks best in 256 colors. It can also be played in 16 or with NO_COLOR, on a dark terminal or a light one. It saves nothing.
 
 | Key | What it does |
 |-|-|
@@ -21,7 +21,7 @@ It needs 80 columns by 24 rows, and looks best in 256 colors. It saves nothing.
 Letters work in either case.
 
 ## How to play
-- A mown cell closes after 40 seconds, and a trodden one after 15. It turns greener as it goes. You can cut `ΨΨ`, but never `▓▓`.
+- A mown cell closes after 40 seconds, and a trodden one after 15. It sprouts as it goes, and in 256 colors turns greener. You can cut `ΨΨ`, but never `▓▓`.
 - A visitor is a letter, with a `+` if others share their cell. They're blue while getting out would leave them **bored**, yellow while they'd be **delighted**, and pink once they're **stranded**. Delight is a visit within a quarter of their wish, and earns up to three stars.
 - Each has a habit: left wall, right wall, chaser, strider, loner or explorer. The briefing explains them. Anyone who can see the exit down a straight lane heads for it.
 - The list beside the map has each visitor's clock, and when they'd get out if the mower vanished now. A face says whether that would leave them bored `:|`, delighted `:)` or stranded `:(`. Watch it change as you cut.
@@ -62,7 +62,7 @@ These hold for any maze and guests, however you play. They count in ticks, of wh
 - The book has exactly one line for each guest who's out, with the exact ticks from entry to exit. It says bored just when that's under three quarters of their wish, and stranded just when it's over five quarters. A visit earns three stars just when it's within a twentieth of the wish, two within an eighth, and one within a quarter.
 - A day closes just when all of its guests are in the book or have stayed home. You go on to the next day just when you've delighted the quota. A new or restarted day begins with the maze and guests of its own seed and day.
 - While you play, a day is called lost just when too few guests are left for the quota, once you take away those who left bored or stranded, or are stranded inside. From then on, nothing wins it, short of starting it again.
-- You can only end a day early once it's called lost. That closes it and drops the route. Just those who hadn't come in stay home, everyone who was inside gets a line in the book, and its earlier lines are unchanged. How those inside finish their visits is only tested.
+- You can only end a day early once it's called lost. That closes it and drops the route. Just those who hadn't come in stay home, everyone who was inside gets a line in the book, and its earlier lines are unchanged. The count of unseen visits is how many were inside. How those inside finish their visits is only tested.
 
 **Routes**
 - A route is an unbroken path along the lanes, from the mower to a crossing. It never has more than 40 legs or crosses the fence. That a leg is added whenever it fits, and leaves the earlier legs alone, is only tested.
@@ -79,7 +79,9 @@ These hold for any maze and guests, however you play. They count in ticks, of wh
 ## What's only tested
 - Whole days against a plain model (src/model.tests), with random keys, random routes and crowds. That's what checks how a habit breaks a tie, steering, the way that the mower turns aside, where a route starts, adding and taking off legs, how its unfinished legs are counted, and the exact times for crossing a cell and for regrowth.
 - The screen, read back and compared with that model at moments all through each day: the map, the colors, the dots, a preview's marks and its line, the line for a lost day, each guest's clock and forecast, the score and the exit book.
-- Ending a lost day at a random moment, against the same model: the book, how many stayed home, and the list. The model also checks that a lost day that isn't ended plays and scores like any other.
+- Ending a lost day at a random moment, against the same model: the book, what the page says of unseen visits and of staying home, and the list. The model also checks that a lost day that isn't ended plays and scores like any other.
+- That the screen can be read in 256 colors and in 16, on random days, with the colors of a black xterm, a white one and Linux's console. No character has the color behind it, lanes, corn and routes have different backgrounds, and verdicts have enough contrast.
+- That with the maze in view, `q` only asks and `y` only quits in answer, over random runs of keys, waits and resizes.
 - That a full route keeps up with the keys and the clock (test/full_route.py).
 - The briefings, each key in both cases, the pause, the order that Tab goes in, and that a tick is a tenth of a second.
 - The first maze, the guest list, the numbers in the quotas, the order of the book, and carrying stars from day to day.
