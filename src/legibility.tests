@@ -2,7 +2,7 @@
 import colors
 import random
 import extra/tui
-import ./app { Seed }
+import ./app
 import ./book { Verdict }
 import ./display { Monitor, Screen, monitors }
 import ./farm { Farm }
@@ -11,10 +11,15 @@ import ./picture
 import ./player { Player }
 import ./week { Day }
 
+// A whole day is slow to play, and a few weeks are enough to draw everything many times.
+type FewSeeds = Int where 0 <= it < 4
+
 // Plays a day by random routes. Returns the player at the briefing, on some of the previews and
 // their ends, and at the exit book.
-fn tour(day: Day, seed: Seed) -> List<Player> {
-  var player = Player.at_briefing(day, seed), rng = random.new(seed), stops = List<Player>()
+fn tour(day: Day, seed: FewSeeds) -> List<Player> {
+  var player = Player.at_briefing(day, app.Seed(seed))
+  var rng = random.new(seed)
+  var stops = List<Player>()
   stops.push(player)
   while player.app.phase is not :closed {
     is_stop = rng.chance(0.2)
@@ -60,7 +65,7 @@ fn expect_clear_map(screen: Screen, monitor: Monitor, farm: Farm) {
 
 test "in 256 colors or 16, nothing is hidden, and lanes, corn and routes differ" (
   day: Day,
-  seed: Seed,
+  seed: FewSeeds,
 ) {
   set_time_limit(120s)
   var stops = tour(day, seed)
@@ -93,7 +98,10 @@ fn verdict_colors(palette: colors.ColorSupport) -> List<tui.Color> {
   })
 }
 
-test "whatever has a verdict's color can be read, on a white terminal too" (day: Day, seed: Seed) {
+test "whatever has a verdict's color can be read, on a white terminal too" (
+  day: Day,
+  seed: FewSeeds,
+) {
   set_time_limit(120s)
   var stops = tour(day, seed)
   for palette in [colors.ColorSupport.ansi256, :ansi16] {
