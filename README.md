@@ -80,7 +80,7 @@ These hold for any maze and guests, however you play. They count in ticks, of wh
 - Whole days against a plain model (src/model.tests), with random keys, random routes and crowds. That's what checks how a habit breaks a tie, steering, the way that the mower turns aside, where a route starts, adding and taking off legs, how its unfinished legs are counted, and the exact times for crossing a cell and for regrowth.
 - The screen, read back and compared with that model at moments all through each day: the map, the colors, the dots, a preview's marks and its line, the line for a lost day, each guest's clock and forecast, the score and the exit book.
 - Ending a lost day at a random moment, against the same model: the book, what the page says of unseen visits and of staying home, and the list. The model also checks that a lost day that isn't ended plays and scores like any other.
-- That the screen can be read in 256 colors and in 16, on random days, with the colors of a black xterm, a white one and Linux's console. No character has the color behind it, lanes, corn and routes have different backgrounds, and verdicts have enough contrast.
+- That the screen can be read in 256 colors and in 16, on four weeks of days played by random routes, with the colors of a black xterm, a white one and Linux's console. No character has the color behind it, lanes, corn and routes have different backgrounds, and verdicts have enough contrast.
 - That with the maze in view, `q` only asks and `y` only quits in answer, over random runs of keys, waits and resizes.
 - That a full route keeps up with the keys and the clock (test/full_route.py).
 - The briefings, each key in both cases, the pause, the order that Tab goes in, and that a tick is a tenth of a second.
