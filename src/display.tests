@@ -32,6 +32,13 @@ pub fn Screen.words(self, row: Int, from: Int = 0, to: Int = 80) -> Text {
 
 pub fn Screen.style(self, row: Int, column: Int) -> Style { @rows[row][column].1 }
 
+// These read a cell of the map, which starts on the second row and has two characters for each.
+pub fn Screen.glyphs(self, x: Int, y: Int) -> Text { @text(y + 1, 2 * x, 2 * x + 2) }
+
+pub fn Screen.styles(self, x: Int, y: Int) -> [Style; 2] {
+  [@style(y + 1, 2 * x), @style(y + 1, 2 * x + 1)]
+}
+
 // Returns the style of each of these characters that's on the map.
 pub fn Screen.styles_on_map(self, chars: Str) -> List<Style> {
   @rows[1..20]

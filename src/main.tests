@@ -4,6 +4,7 @@ import system { FakeEnv, FakeLog, FakeStdin, FakeStdout }
 import unix { FakeTerminal }
 import ./autopilot { Autopilot }
 import ./display { Screen }
+import ./player { Player }
 
 with Env = FakeEnv.new(),
   Log = FakeLog.new(),
@@ -69,6 +70,32 @@ test "there's no mowing on Sunday" {
   expect main() == 2
 }
 
+test "a seed that's out of range is refused" {
+  Env.arguments = ["--seed", each("4294967296", "-1")]
+  expect main() == 2
+  expect Log.lines.any(line => line.contains("--seed must be from 0 to 4294967295"))
+}
+
+fn resize_after(time: Duration, columns: Int) {
+  Terminal.after(time, columns, 24)
+  Signals.after(time, :winch)
+}
+
+test "a terminal that's too small takes no answer to q, and Ctrl-C ends the game at once" {
+  run_as_written()
+  Env.arguments = ["--seed", "3"]
+  Stdin.after(1s, " waq")
+  resize_after(2s, 79)
+  Stdin.after(3s, "ya")
+  resize_after(4s, 80)
+  Stdin.after(5s, "\x03")
+  start = Clock.monotonic()
+  expect main() == 130 and Clock.monotonic() - start < 5100ms
+
+  screen = display.played(Stdout.out)
+  expect screen.words(22).starts_with("Route: 2 legs.") and screen.words(23).starts_with("Quit?")
+}
+
 // Runs the game, types the keys, and returns what the terminal shows this long afterward.
 fn screen_after(term: Str, seed: Int, keys: Str, time: Duration = 1s) -> Screen {
   run_as_written()
@@ -110,5 +137,20 @@ test "a delighted forecast is yellow, and can be read on a white terminal and a 
   }
 
   // Nobody is watched yet, so Ada's letter has no dot beside it.
-  expect screen.text(2, 2, 4) == "a "
+  expect screen.glyphs(1, 1) == "a "
+}
+
+test "with NO_COLOR, no color is sent, and every character is as in 256 colors" {
+  Env.vars["NO_COLOR"] = "1"
+  screen = screen_after("xterm-256color", 2, " dddddssd")
+  expect screen.words(22) == "Route: 8 legs. It ends after 3.6s."
+  expect screen.text(3, 68, 80) == "out at 32 :)"
+  expect screen.rows.all(
+    row => row.all(((_, style)) => style.color is :usual and style.background is :usual)
+  )
+
+  var player = Player.at_briefing(:monday, 2)
+  player.press(" dddddssd")
+  colored = player.look()
+  for row in 0..24 { expect screen.text(row, 0, 80) == colored.text(row, 0, 80) }
 }

@@ -58,9 +58,6 @@ fn Game.press_tab(edit self) {
 
 fn Game.look(edit self) -> Screen { read_back(@player.frame()) }
 
-// The map starts on the second row, with two characters for each cell.
-fn Screen.glyphs(self, cell: Cell) -> Text { @text(cell.y + 1, 2 * cell.x, 2 * cell.x + 2) }
-
 // These are README.md's blue, yellow and pink.
 fn verdict_shown(color: Color) -> Str? {
   match color {
@@ -186,7 +183,8 @@ fn expect_true_cell(screen: Screen, plain: Model, moments: [Model], cell: Cell, 
     halves[free] = "•"
   }
 
-  expect screen.glyphs(cell) == (halves[0] else "{beneath[0]}") + (halves[1] else "{beneath[1]}")
+  expect screen.glyphs(cell.x, cell.y)
+    == (halves[0] else "{beneath[0]}") + (halves[1] else "{beneath[1]}")
 }
 
 fn expect_true_map(screen: Screen, plain: Model, watched: Int?) {
@@ -198,7 +196,7 @@ fn expect_true_map(screen: Screen, plain: Model, watched: Int?) {
       cell = Cell { x, y }
       expect_true_cell(screen, plain, moments, cell, route)
       if not covered.has(cell) and expected_marks(plain, moments, cell).0 is none {
-        expect screen.style(y + 1, 2 * x).background == ground_color(plain.ticks_left(cell))
+        expect screen.styles(x, y)[0].background == ground_color(plain.ticks_left(cell))
       }
     }
   }
@@ -209,7 +207,7 @@ fn expect_true_map(screen: Screen, plain: Model, watched: Int?) {
   // Where people share a cell, the last to come in is drawn.
   for cell in plain.people.filter_map(person => person.at) {
     on_top = plain.people.last_where(person => person.at == cell) else panic("someone is there")
-    expect verdict_shown(screen.style(cell.y + 1, 2 * cell.x).background) == on_top.verdict()
+    expect verdict_shown(screen.styles(cell.x, cell.y)[0].background) == on_top.verdict()
   }
 }
 
@@ -415,14 +413,14 @@ test "a guest who isn't in yet has a preview, and it comes true" {
   game.draw([Heading.east])
   expect game.look().words(22) == "Route: 8 legs. It ends after 3.6s."
   expect game.look().words(3, list_column) == "in 3s out at 32 :)"
-  expect game.look().glyphs(Cell { x: 1, y: 1 }).starts_with("a")
+  expect game.look().glyphs(1, 1).starts_with("a")
 
   game.resume()
   while game.player.app.phase is :mowing { game.tick() }
   screen = game.look()
   expect game.player.app.farm.maze.now == 36 and screen.words(23).starts_with("Paused")
-  expect screen.glyphs(Cell { x: 25, y: 13 }) == "►►"
-  expect screen.glyphs(Cell { x: 1, y: 1 }).contains("A")
+  expect screen.glyphs(25, 13) == "►►"
+  expect screen.glyphs(1, 1).contains("A")
   expect screen.words(3, list_column + 10) == "out at 32 :)"
 }
 
@@ -430,15 +428,15 @@ test "the map shows who'll be in the way, and what won't be reached" {
   var game = Game.new(:monday, 3)
   game.draw([Heading.south, :south, :west, :west, :west, :west, :west, :west])
   screen = game.look()
-  expect screen.glyphs(Cell { x: 1, y: 13 }) == "a×"
-  expect screen.glyphs(Cell { x: 2, y: 13 }).ends_with("←")
-  expect screen.glyphs(Cell { x: 3, y: 13 }).ends_with("@")
+  expect screen.glyphs(1, 13) == "a×"
+  expect screen.glyphs(2, 13).ends_with("←")
+  expect screen.glyphs(3, 13).ends_with("@")
 }
 
 test "a route that ends where it began shows both the mower and its end" {
   var game = Game.new(:monday, 3)
   game.draw([Heading.west, :east])
-  expect game.look().glyphs(Cell { x: 13, y: 9 }) == "►@"
+  expect game.look().glyphs(13, 9) == "►@"
 }
 
 test "any day opens with a true screen" (day: Day, seed: Seed) {
@@ -451,7 +449,7 @@ test "corn that stands behind the mower at the start is drawn as corn" {
   var game = Game.new(:monday, 2)
   behind = game.plain.mower.behind()
   expect game.plain.ticks_left(behind) == 0
-  expect game.look().glyphs(behind) == "ΨΨ"
+  expect game.look().glyphs(behind.x, behind.y) == "ΨΨ"
 }
 
 test "the lanes can still be told from the corn between them once they've grown over" {
@@ -467,7 +465,7 @@ test "a cell with several visitors shows the last one in, and that it's shared" 
     cells = game.plain.people.filter_map(person => person.at)
     shared = cells.first_where(cell => cells.count(other => other == cell) > 1) else continue
     last = game.plain.people.last_where(person => person.at == shared) else panic("they're there")
-    expect game.look().glyphs(shared) == "{last.guest.name[..1]}+"
+    expect game.look().glyphs(shared.x, shared.y) == "{last.guest.name[..1]}+"
     return
   }
 }
@@ -590,6 +588,6 @@ test "a small letter leaves room for a dot" {
   game.player.press(" \x1b[A")
   screen = game.look()
   for (x, y, glyphs) in [(1, 8, "b•"), (2, 1, "a•"), (1, 1, "•@"), (1, 2, "•↑"), (1, 3, "•↑")] {
-    expect screen.glyphs(Cell { x, y }) == glyphs
+    expect screen.glyphs(x, y) == glyphs
   }
 }

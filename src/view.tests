@@ -1,5 +1,6 @@
 import ./app { Phase }
 import ./autopilot { Autopilot }
+import ./display
 import ./player { Player }
 
 test "the maze has two gates, and its paths grow over" {
@@ -163,6 +164,14 @@ test "the game waits while the terminal is too small" {
   _ = player.screen()
   player.wait(1s)
   expect player.app.farm.maze.now == 10 and player.screen().contains("OUT")
+}
+
+test "the game is centered in a larger terminal" {
+  var player = Player.at_briefing(:monday, 3)
+  player.session.resize((101, 31))
+  player.press(" ")
+  screen = display.read_back(player.frame())
+  expect screen.text(3, 10, 17) == " MOWING" and screen.text(26, 10, 17) == " Paused"
 }
 
 test "a terminal that's too small says so, and q quits at once" {
