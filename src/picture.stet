@@ -1,4 +1,4 @@
-// Draws the farm from above. A cell is two characters wide, so that it looks square.
+// Draws the farm from above, as it is now. A cell is two characters wide, so that it looks square.
 import colors { ColorSupport }
 import extra/tui { Color, Frame, Style }
 import ./book { Guest, Verdict }
@@ -6,7 +6,6 @@ import ./farm { Farm }
 import ./field { Field }
 import ./grid { Heading, Spot }
 import ./maze { Maze }
-import ./mower { Mower }
 import ./paint { Paint }
 import ./ticks
 import ./visit { Visit }
@@ -32,27 +31,13 @@ fn put(edit frame: Frame, spot: Spot, glyphs: Str, style: Style) {
   frame.put(2 * spot.x, spot.y, glyphs, style)
 }
 
-// `walk` is the cells to mark with dots. On a `lettered` cell, a preview's letter will take the
-// left half, so the dot goes on the right.
-pub fn draw(
-  edit frame: Frame,
-  farm: Farm,
-  walk: Set<Spot>,
-  lettered: [Spot],
-  palette: ColorSupport,
-) {
-  draw_field(edit frame, farm.maze.corn, walk, lettered, palette)
-  draw_mower(edit frame, farm.mower, farm.maze.corn, palette)
+pub fn draw(edit frame: Frame, farm: Farm, palette: ColorSupport) {
+  draw_field(edit frame, farm.maze.corn, palette)
+  draw_mower(edit frame, farm, palette)
   for visit in farm.maze.visits { draw_visitor(edit frame, visit, farm.maze, palette) }
 }
 
-fn draw_field(
-  edit frame: Frame,
-  corn: Field,
-  walk: Set<Spot>,
-  lettered: [Spot],
-  palette: ColorSupport,
-) {
+fn draw_field(edit frame: Frame, corn: Field, palette: ColorSupport) {
   for spot in grid.all_spots() {
     if spot.is_fence() {
       put(edit frame, spot, fence_glyphs(spot), Paint.fence.style(palette))
@@ -60,17 +45,7 @@ fn draw_field(
       put(edit frame, spot, "▓▓", Paint.thicket.style(palette))
     } else if corn.is_open(spot) {
       stage = stage_at(corn, spot)
-      style = stage.paint.style(palette)
-      if walk.has(spot) {
-        glyphs = if lettered.has(spot) { " •" } else { "• " }
-        put(edit frame, spot, glyphs, Style { ..style, color: :numbered(16) })
-      } else {
-        put(edit frame, spot, stage.glyphs, style)
-      }
-    } else if walk.has(spot) {
-      // In a preview, they may walk where the mower has yet to cut.
-      glyphs = if lettered.has(spot) { "Ψ•" } else { "•Ψ" }
-      put(edit frame, spot, glyphs, Paint.dot_on_corn.style(palette))
+      put(edit frame, spot, stage.glyphs, stage.paint.style(palette))
     } else {
       put(edit frame, spot, "ΨΨ", stalk_paint(spot).style(palette))
     }
@@ -78,6 +53,12 @@ fn draw_field(
 
   put(edit frame, corn.gates.entrance, "IN", Paint.gate.style(palette))
   put(edit frame, corn.gates.exit, "OUT", Paint.gate.style(palette))
+}
+
+// A dot keeps its cell's background. In a preview, it may be on corn that the mower has yet to cut.
+pub fn dot_style(corn: Field, spot: Spot, palette: ColorSupport) -> Style {
+  if not corn.is_open(spot) { return Paint.dot_on_corn.style(palette) }
+  Style { ..stage_at(corn, spot).paint.style(palette), color: :numbered(16) }
 }
 
 fn fence_glyphs(spot: Spot) -> Str {
@@ -108,13 +89,14 @@ table mower_glyphs(heading: Heading) -> Str {
   :west  => "◄◄"
 }
 
-fn draw_mower(edit frame: Frame, mower: Mower, corn: Field, palette: ColorSupport) {
-  // Before its first move, the corn behind it may still be standing.
-  if corn.is_open(mower.behind) {
-    put(edit frame, mower.behind, "░░", Paint.clippings.style(palette))
-  }
+// Returns the cell behind the mower, unless it hasn't moved yet and corn still stands there.
+pub fn clippings(farm: Farm) -> Spot? {
+  if farm.maze.corn.is_open(farm.mower.behind) { farm.mower.behind } else { none }
+}
 
-  put(edit frame, mower.at, mower_glyphs(mower.heading), Paint.mower.style(palette))
+fn draw_mower(edit frame: Frame, farm: Farm, palette: ColorSupport) {
+  if clippings(farm) is some(spot) { put(edit frame, spot, "░░", Paint.clippings.style(palette)) }
+  put(edit frame, farm.mower.at, mower_glyphs(farm.mower.heading), Paint.mower.style(palette))
 }
 
 // These are light enough to read on black even when the exit book dims the list behind it. In 16

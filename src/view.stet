@@ -45,9 +45,8 @@ fn farm_screen(app: App, palette: ColorSupport) {
 
   ui.row(height: :fixed(picture.height), gap: 1, () => {
     ui.canvas(width: :fixed(picture.width), (edit frame) => {
-      lettered = if app.preview is some(ahead) { ahead.farm.maze.people() } else { [] }
-      picture.draw(edit frame, app.farm, app.watched_walk(), lettered, palette)
-      if app.preview is some(ahead) { marks.draw(edit frame, app.farm, app.route, ahead, palette) }
+      picture.draw(edit frame, app.farm, palette)
+      marks.draw(edit frame, app, palette)
     })
 
     ui.canvas(width: :fixed(roster.width), (edit frame) => roster.draw(edit frame, app, palette))
