@@ -1,23 +1,33 @@
 // A player for the tests. It imagines a few errands for the mower, and runs the most promising.
 import random
+import ./app { App }
 import ./farm { Farm }
 import ./forecast
 import ./grid { Heading, Spot }
 import ./layout
 
 const ticks_between_plans = 30
+const ideas_per_plan = 4
 const ticks_imagined = 150
 
 // An errand is the crossings to drive to, in order.
-pub type Autopilot { rng: random.Rng, ideas: Size, errand: List<Spot> = [] }
+type Autopilot { rng: random.Rng, errand: List<Spot> = [] }
 
-pub fn Autopilot.new(ideas: Size) -> Autopilot { Autopilot { rng: random.new(0), ideas } }
+// Starts the mower, and steers it until the exit book opens.
+pub fn play_day(edit app: App) {
+  var pilot = Autopilot { rng: random.new(0) }
+  app.carry_on()
+  while app.phase is :mowing {
+    if pilot.next_key(app.farm) is some(heading) { app.steer(heading) }
+    app.tick()
+  }
+}
 
 // Returns the key to press before the next tick, if there is one.
-pub fn Autopilot.next_key(edit self, farm: Farm) -> Heading? {
+fn Autopilot.next_key(edit self, farm: Farm) -> Heading? {
   if farm.maze.now % ticks_between_plans == 0 {
     var errands: List<List<Spot>> = [@errand]
-    for _ in 0..@ideas { errands.push(@dream_up(farm)) }
+    for _ in 0..ideas_per_plan { errands.push(@dream_up(farm)) }
     @errand = errands.max_by(errand => promise(farm, errand)) else panic("there's the old errand")
   }
 

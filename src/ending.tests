@@ -1,43 +1,10 @@
 // Days that can no longer be won, played from the keyboard.
 import ./app { App, Seed }
-import ./player { Player }
-import ./week { Day }
+import ./player { Player, right, up }
 
 const lost_line = " Today's quota is out of reach. Press e to end the day."
-const up = "\x1b[A"
-const right = "\x1b[C"
-
-fn mowing(day: Day, seed: Seed) -> Player {
-  var player = Player.at_briefing(day, seed)
-  player.press("\r")
-  player
-}
-
-fn Player.now(self) -> Int { @app.farm.maze.now }
-
-// Mows on with no steering, and draws only the last tick.
-fn Player.mow_until(edit self, tick: Int) {
-  while @app.phase is :mowing and @now() < tick { @app.tick() }
-  expect @now() == tick
-  _ = @screen()
-}
-
-fn Player.shows(edit self, text: Str) -> Bool { @screen().contains(text) }
 
 fn Player.under_map(edit self) -> List<Text> { @screen().lines()[20..23].map(line => "{line}") }
-
-fn Player.book(self) -> Text {
-  @app.farm.maze.book()
-    .map(entry => "{entry.guest.name} {entry.ticks} {entry.verdict()}")
-    .join(", ")
-}
-
-fn Player.expect_e_to_do_nothing(edit self) {
-  screen = @screen()
-  app = @app
-  @press("eE")
-  expect @app == app and @screen() == screen
-}
 
 // Returns the rows of the exit book's page that aren't blank, without the guests' remarks.
 fn Player.page(edit self) -> List<Text> {
@@ -53,10 +20,10 @@ fn Player.page(edit self) -> List<Text> {
 
 test "the line appears on the tick that the day is lost, and the mower goes on" {
   var player = Player.at_briefing(:monday, 7)
-  player.expect_e_to_do_nothing()
+  player.expect_nothing_from("eE")
   player.press("\r")
   player.mow_until(330)
-  player.expect_e_to_do_nothing()
+  player.expect_nothing_from("eE")
   player.mow_until(447)
   expect not player.shows(lost_line) and player.book() == "Ada 296 bored"
   player.wait(100ms)
@@ -68,18 +35,18 @@ test "the line appears on the tick that the day is lost, and the mower goes on" 
   expect player.book() == "Ada 296 bored, Bram 168 bored, Cleo 168 bored"
   expect player.shows("try again") and not player.shows("out of reach")
   expect not player.shows("home")
-  player.expect_e_to_do_nothing()
+  player.expect_nothing_from("eE")
 }
 
 test "a guest who's stranded inside has missed, but a forecast doesn't count" {
-  var player = mowing(:monday, 2)
+  var player = Player.mowing(:monday, 2)
   player.mow_until(1000)
   expect player.app.farm.maze.book().map(entry => "{entry.guest.name} {entry.verdict()}")
     == ["Bram bored", "Ada delighted"]
   expect player.shows("no way out") and not player.shows(lost_line)
   player.mow_until(1092)
   expect not player.shows(lost_line)
-  player.expect_e_to_do_nothing()
+  player.expect_nothing_from("eE")
   player.mow_until(1093)
   expect player.shows(lost_line) and player.shows("56/45s")
   player.mow_until(1192)
@@ -87,10 +54,10 @@ test "a guest who's stranded inside has missed, but a forecast doesn't count" {
 }
 
 test "a day that's won is never called lost, though a guest is stranded" {
-  var player = mowing(:monday, 6)
+  var player = Player.mowing(:monday, 6)
   while player.app.phase is :mowing {
     expect not player.app.is_out_of_reach()
-    if player.now() == 950 { player.expect_e_to_do_nothing() }
+    if player.now() == 950 { player.expect_nothing_from("eE") }
     player.app.tick()
   }
 
@@ -98,7 +65,7 @@ test "a day that's won is never called lost, though a guest is stranded" {
 }
 
 test "the route's line, a message and the lost day's line all fit, and E ends the day" {
-  var player = mowing(:saturday, 22)
+  var player = Player.mowing(:saturday, 22)
   player.mow_until(845)
   expect not player.shows(lost_line)
   player.mow_until(846)
@@ -131,7 +98,7 @@ test "the route's line, a message and the lost day's line all fit, and E ends th
 }
 
 test "the three lines fit even when the day is lost with nobody in the book" {
-  var player = mowing(:monday, 5)
+  var player = Player.mowing(:monday, 5)
   player.mow_until(781)
   expect player.under_map() == [" The exit book is still blank.", "", lost_line]
 
@@ -141,7 +108,7 @@ test "the three lines fit even when the day is lost with nobody in the book" {
 }
 
 test "e opens the book at once, and whoever hasn't come stays home" {
-  var player = mowing(:monday, 7)
+  var player = Player.mowing(:monday, 7)
   player.mow_until(450)
   player.press("e")
   expect player.now() == 450 and not player.shows("out of reach")
@@ -162,7 +129,7 @@ test "a guest who's still inside finishes their visit, and is in the book" {
     (Seed(2), 1093, "Cleo 662 stranded"),
     (7, 530, "Cleo 168 bored"),  // She comes in on this very tick.
   )
-  var player = mowing(:monday, seed)
+  var player = Player.mowing(:monday, seed)
   player.mow_until(tick)
   player.press(each("e", "E", " e"))
   expect player.app.phase == :closed and player.app.farm.maze.book().size == 3
@@ -170,14 +137,14 @@ test "a guest who's still inside finishes their visit, and is in the book" {
 }
 
 test "e does nothing while the terminal is too small to show the line" {
-  var player = mowing(:monday, 7)
+  var player = Player.mowing(:monday, 7)
   player.mow_until(450)
   player.session.resize((79, 24))
-  player.expect_e_to_do_nothing()
+  player.expect_nothing_from("eE")
 }
 
 test "the page says that the last visit finished unseen, just under the entries" {
-  var player = mowing(:thursday, 0)
+  var player = Player.mowing(:thursday, 0)
   player.mow_until(990)
   player.press("e")
   expect player.page()[5].starts_with("Edie 60.0s") and player.page()[5].ends_with("stranded")
@@ -186,7 +153,7 @@ test "the page says that the last visit finished unseen, just under the entries"
 }
 
 test "the page counts the unseen visits before those who stayed home, and it all fits" {
-  var player = mowing(:saturday, 9)
+  var player = Player.mowing(:saturday, 9)
   player.mow_until(771)
   player.press("e")
   page = player.page()
@@ -200,14 +167,14 @@ test "the page counts the unseen visits before those who stayed home, and it all
 }
 
 test "nothing is said of unseen visits if nobody was inside, or the day closed by itself" {
-  var player = mowing(:monday, 7)
+  var player = Player.mowing(:monday, 7)
   player.mow_until(each(450, 698))
   player.press("e")
   expect player.shows("try again") and not player.shows("unseen")
 }
 
 test "one attempt's unseen visits aren't put down to the next" {
-  var player = mowing(:monday, 7)
+  var player = Player.mowing(:monday, 7)
   player.mow_until(530)
   player.press("e")
   expect player.shows("unseen")

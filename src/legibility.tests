@@ -72,7 +72,7 @@ test "in 256 colors or 16, nothing is hidden, and lanes, corn and routes differ"
   for edit player in stops {
     for palette in [colors.ColorSupport.ansi256, :ansi16] {
       player.palette = palette
-      screen = player.look()
+      screen = player.on_terminal()
       for monitor in monitors {
         expect_no_hidden_characters(screen, monitor)
         if player.app.phase is :briefing | :closed { continue }
@@ -110,7 +110,7 @@ test "whatever has a verdict's color can be read, on a white terminal too" (
     for edit player in stops {
       player.palette = palette
       written =
-        player.look().rows.flat_map(row => row.filter(((_, style)) => inks.has(style.color)))
+        player.on_terminal().rows.flat_map(row => row.filter(((_, style)) => inks.has(style.color)))
       expect not written.is_empty() or player.app.phase is :mowing | :paused
       for (_, style) in written {
         // The exit book dims the list behind it, and 16 colors have no lighter pink to make up for
@@ -127,11 +127,11 @@ test "\"delighted\" is a readable yellow on the briefing and in the book" {
   words = each("delighted :)", "delighted *")
   if words == "delighted *" {
     player.press("\r")
-    for _ in 0..990 { player.app.tick() }
+    player.mow_until(990)
     player.press("e")
   }
 
-  screen = player.look()
+  screen = player.on_terminal()
   row = List
       .filled_by(24, row => screen.text(row, 0, 80))
       .find_where(line => line.starts_with("│") and line.contains(words))

@@ -2,9 +2,9 @@
 import sockets { FakeSignals }
 import system { FakeEnv, FakeLog, FakeStdin, FakeStdout }
 import unix { FakeTerminal }
-import ./autopilot { Autopilot }
+import ./autopilot
 import ./display { Screen }
-import ./player { Player }
+import ./player { Player, right, up }
 
 with Env = FakeEnv.new(),
   Log = FakeLog.new(),
@@ -50,13 +50,8 @@ test "the options choose the seed and the day" {
 test "the week after the last seed's can be played again with --seed" {
   set_time_limit(120s)
   run_as_written()
-  var app = App.new(4_294_967_295, :saturday), pilot = Autopilot.new(4)
-  app.carry_on()
-  while app.phase is :mowing {
-    if pilot.next_key(app.farm) is some(heading) { app.steer(heading) }
-    app.tick()
-  }
-
+  var app = App.new(4_294_967_295, :saturday)
+  autopilot.play_day(edit app)
   app.carry_on()
   expect app.day == :monday and app.seed == 0
 
@@ -107,17 +102,15 @@ fn screen_after(term: Str, seed: Int, keys: Str, time: Duration = 1s) -> Screen 
   display.played(Stdout.out)
 }
 
-const up_up_right = "\x1b[A\x1b[A\x1b[C"
-
 test "in 16 colors, a route can be seen" {
-  screen = screen_after(each("xterm", "screen", "linux"), 3, " {up_up_right}")
+  screen = screen_after(each("xterm", "screen", "linux"), 3, " {up}{up}{right}")
   for (mark, count) in [("↑", 4), ("→", 1), ("@", 1)] {
     expect screen.styles_on_map(mark).count(style => style.color != style.background) == count
   }
 }
 
 test "in 16 colors, lanes can be told from corn" {
-  screen = screen_after(each("xterm", "screen", "linux"), 3, " {up_up_right}c ", 8s)
+  screen = screen_after(each("xterm", "screen", "linux"), 3, " {up}{up}{right}c ", 8s)
   for glyph in [",", ".", "Ψ", "▓", "░"] {
     styles = screen.styles_on_map(glyph)
     expect not styles.is_empty() and styles.all(style => style.color != style.background)
@@ -151,6 +144,6 @@ test "with NO_COLOR, no color is sent, and every character is as in 256 colors" 
 
   var player = Player.at_briefing(:monday, 2)
   player.press(" dddddssd")
-  colored = player.look()
+  colored = player.on_terminal()
   for row in 0..24 { expect screen.text(row, 0, 80) == colored.text(row, 0, 80) }
 }

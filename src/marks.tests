@@ -1,37 +1,36 @@
 // What a preview puts on the map, and how its marks share a cell.
 import ./app { Seed }
 import ./display { Screen }
-import ./player { Player }
+import ./player { Player, left, right, up }
 
 // Pauses on this tick of a Saturday, and draws a route with these keys.
 fn saturday_preview(seed: Seed, tick: Int, keys: Str) -> Screen {
-  var player = Player.at_briefing(:saturday, seed)
-  player.press("\r")
-  for _ in 0..tick { player.app.tick() }
+  var player = Player.mowing(:saturday, seed)
+  player.mow_until(tick)
   player.press(" {keys}")
-  player.look()
+  player.on_terminal()
 }
 
 test "a letter in the entrance has a blank beside it, with the gate's background" {
-  screen = saturday_preview(0, 10, "\x1b[D".repeat(4))
+  screen = saturday_preview(0, 10, left.repeat(4))
   expect screen.words(22) == "Route: 4 legs. It ends after 2.0s."
   expect screen.glyphs(0, 15) == "a "
   expect screen.styles(0, 15)[1].background == :numbered(220)
 }
 
 test "the mower lends half of its cell to a letter, and a dot or clippings go beside an arrow" {
-  screen = saturday_preview(3, 80, "\x1b[C".repeat(4))
+  screen = saturday_preview(3, 80, right.repeat(4))
   expect [7, 8, 9].map(x => screen.glyphs(x, 17)) == ["•←", "◄a", "░→"]
 }
 
 test "two letters leave no room for a dot, and corn shows beside the route's marks" {
-  screen = saturday_preview(20, 150, "\x1b[A")
+  screen = saturday_preview(20, 150, up)
   expect screen.glyphs(1, 14) == "ba"
   expect screen.glyphs(25, 2) == "Ψ↑" and screen.glyphs(25, 1) == "Ψ@"
 }
 
 test "a + stands for the letters that don't fit, and visitors hide the route's end" {
-  screen = saturday_preview(26, 420, "\x1b[D".repeat(4))
+  screen = saturday_preview(26, 420, left.repeat(4))
   expect screen.glyphs(1, 15) == "d+"
   expect screen.styles(1, 15).all(style => style.color == :numbered(81))
   expect screen.glyphs(3, 17) == "C+" and screen.styles_on_map("@").is_empty()

@@ -1,24 +1,14 @@
 // Drawing and driving routes from the keyboard. Each test begins at Monday's briefing.
 import ./app { App, Seed }
-import ./player { Player }
+import ./player { Player, backspace, down, left, right, up }
 import ./grid
 import ./week
-
-const up = "\x1b[A"
-const down = "\x1b[B"
-const right = "\x1b[C"
-const left = "\x1b[D"
-const backspace = "\x7f"
 
 fn after_pressing(keys: Str, seed: Seed = 3) -> Player {
   var player = Player.at_briefing(:monday, seed)
   player.press(keys)
   player
 }
-
-fn Player.shows(edit self, text: Str) -> Bool { @screen().contains(text) }
-
-fn Player.now(self) -> Int { @app.farm.maze.now }
 
 fn Player.mower_at(self) -> (Int, Int) { (@app.farm.mower.at.x, @app.farm.mower.at.y) }
 
@@ -139,9 +129,7 @@ test "routes of 40 legs, one after another, last until the day closes" {
   expect player.shows("Route: 40 legs. The day will close after 6.4s.")
   expect player.shows("►Cleo left wall   41/30s") and player.shows("  47.5s stranded")
   expect player.drive() == 1005 and player.shows("exit book") and player.shows("try again")
-  book = player.app.farm.maze.book()
-  expect book.map(entry => "{entry.guest.name} {entry.ticks} {entry.verdict()}").join(", ")
-    == "Bram 475 stranded, Ada 850 stranded, Cleo 475 stranded"
+  expect player.book() == "Bram 475 stranded, Ada 850 stranded, Cleo 475 stranded"
 }
 
 test "each briefing, and the help line in a pause, explain the keys" {

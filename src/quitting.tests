@@ -1,17 +1,10 @@
 // Nothing is saved, so leaving in the middle of a day takes two different keys.
 import random
-import ./player { Player }
+import ./player { Player, backspace, down, left, right, up }
 
 const question = " Quit? The week isn't saved. Press y to quit, or carry on."
 
-fn Player.last_row(edit self) -> Text { @look().text(23, 0, 80).trim_end() }
-
-fn Player.expect_nothing_from(edit self, keys: Str) {
-  screen = @screen()
-  app = @app
-  @press(keys)
-  expect not @session.has_quit() and @app == app and @screen() == screen
-}
+fn Player.last_row(edit self) -> Text { @on_terminal().text(23, 0, 80).trim_end() }
 
 test "in a pause, q only asks, and y quits while it does" {
   var player = Player.at_briefing(:monday, 3)
@@ -28,15 +21,14 @@ test "in a pause, q only asks, and y quits while it does" {
 }
 
 test "while mowing, q pauses and asks, and Space takes the question away" {
-  var player = Player.at_briefing(:monday, 3)
-  player.press("\r")
+  var player = Player.mowing(:monday, 3)
   player.wait(2s)
   player.press("q")
   player.wait(1s)
   expect player.app.phase == :paused and player.last_row() == question
 
   player.press(" ")
-  expect player.app.phase == :mowing and player.app.farm.maze.now == 20
+  expect player.app.phase == :mowing and player.now() == 20
   expect player.last_row().contains("steer")
   player.expect_nothing_from("y")
   player.press(" ")
@@ -47,7 +39,7 @@ test "on a briefing and on the exit book, one q quits" {
   var player = Player.at_briefing(:monday, 3)
   if each(false, true) {
     player.press("\r")
-    while player.app.phase is :mowing { player.app.tick() }
+    player.mow_until_closed()
   }
 
   player.expect_nothing_from("y")
@@ -57,15 +49,32 @@ test "on a briefing and on the exit book, one q quits" {
 
 // Every key that a pause uses, besides q and y.
 const pause_keys = [
-  "w", "a", "S", "d", "h", "j", "k", "L", "\x1b[A", "\x1b[B", "\x1b[C", "\x1b[D", "\x7f", "\x08",
-  "c", " ", "\r", "\t", "e", "r",
+  "w",
+  "a",
+  "S",
+  "d",
+  "h",
+  "j",
+  "k",
+  "L",
+  up,
+  down,
+  right,
+  left,
+  backspace,
+  "\x08",
+  "c",
+  " ",
+  "\r",
+  "\t",
+  "e",
+  "r",
 ]
 
 test "each of the pause's other keys takes the question away, and does its usual job" {
   // The day is lost on tick 448, so e only ends it at the later of these.
-  var unasked = Player.at_briefing(:monday, 7)
-  unasked.press("\r")
-  for _ in 0..each(290, 450) { unasked.app.tick() }
+  var unasked = Player.mowing(:monday, 7)
+  unasked.mow_until(each(290, 450))
   unasked.press(" w")
   for key in pause_keys {
     var usual = copy unasked, asked = copy unasked
@@ -92,8 +101,7 @@ fn Player.do_step(edit self, step: Step, has_room: Bool, edit rng: random.Rng) {
 
 test "with the maze in view, nothing quits but y in answer to q" (is_lost: Bool, seed: u32) {
   set_time_limit(120s)
-  var player = Player.at_briefing(:monday, 7), rng = random.new(seed)
-  player.press("\r")
+  var player = Player.mowing(:monday, 7), rng = random.new(seed)
   while is_lost and not player.app.is_out_of_reach() { player.app.tick() }
 
   var is_asking = false, has_room = true

@@ -6,7 +6,7 @@ import ./app { App, Seed }
 import ./display { Screen, read_back }
 import ./grid { Heading }
 import ./model { Cell, Model, Person }
-import ./player { Player }
+import ./player { Player, up }
 import ./roster
 import ./week { Day }
 
@@ -15,8 +15,7 @@ import ./week { Day }
 type Game { player: Player, plain: Model, chosen: Int? = none }
 
 fn Game.new(day: Day, seed: Seed) -> Game {
-  var player = Player.at_briefing(day, seed)
-  player.press("\r")
+  player = Player.mowing(day, seed)
   Game { plain: Model.new(player.app.farm), player }
 }
 
@@ -55,8 +54,6 @@ fn Game.press_tab(edit self) {
   inside = @plain.inside()
   @chosen = inside[((inside.find(current) else panic("they're inside")) + 1) % inside.size]
 }
-
-fn Game.look(edit self) -> Screen { read_back(@player.frame()) }
 
 // These are README.md's blue, yellow and pink.
 fn verdict_shown(color: Color) -> Str? {
@@ -331,7 +328,7 @@ fn route_lines(plain: Model) -> List<Text> {
 }
 
 fn Game.expect_true_screen(edit self) {
-  screen = @look()
+  screen = @player.as_drawn()
   expect_true_heading(screen, @plain, @player.app.day, @player.app.seed)
   var lines = route_lines(@plain)
   is_lost = @plain.is_lost(@player.app.day.quota)
@@ -407,18 +404,18 @@ test "all day, paused or not, the screen previews each route truly" {
 test "a guest who isn't in yet has a preview, and it comes true" {
   var game = Game.new(:monday, 2)
   game.draw([Heading.east, :east, :east, :east, :east, :south, :south])
-  expect game.look().words(22) == "Route: 7 legs. It ends after 3.1s."
-  expect game.look().words(3, list_column) == "in 3s no way out :("
+  expect game.player.as_drawn().words(22) == "Route: 7 legs. It ends after 3.1s."
+  expect game.player.as_drawn().words(3, list_column) == "in 3s no way out :("
 
   game.draw([Heading.east])
-  expect game.look().words(22) == "Route: 8 legs. It ends after 3.6s."
-  expect game.look().words(3, list_column) == "in 3s out at 32 :)"
-  expect game.look().glyphs(1, 1).starts_with("a")
+  expect game.player.as_drawn().words(22) == "Route: 8 legs. It ends after 3.6s."
+  expect game.player.as_drawn().words(3, list_column) == "in 3s out at 32 :)"
+  expect game.player.as_drawn().glyphs(1, 1).starts_with("a")
 
   game.resume()
   while game.player.app.phase is :mowing { game.tick() }
-  screen = game.look()
-  expect game.player.app.farm.maze.now == 36 and screen.words(23).starts_with("Paused")
+  screen = game.player.as_drawn()
+  expect game.player.now() == 36 and screen.words(23).starts_with("Paused")
   expect screen.glyphs(25, 13) == "►►"
   expect screen.glyphs(1, 1).contains("A")
   expect screen.words(3, list_column + 10) == "out at 32 :)"
@@ -427,7 +424,7 @@ test "a guest who isn't in yet has a preview, and it comes true" {
 test "the map shows who'll be in the way, and what won't be reached" {
   var game = Game.new(:monday, 3)
   game.draw([Heading.south, :south, :west, :west, :west, :west, :west, :west])
-  screen = game.look()
+  screen = game.player.as_drawn()
   expect screen.glyphs(1, 13) == "a×"
   expect screen.glyphs(2, 13).ends_with("←")
   expect screen.glyphs(3, 13).ends_with("@")
@@ -436,7 +433,7 @@ test "the map shows who'll be in the way, and what won't be reached" {
 test "a route that ends where it began shows both the mower and its end" {
   var game = Game.new(:monday, 3)
   game.draw([Heading.west, :east])
-  expect game.look().glyphs(13, 9) == "►@"
+  expect game.player.as_drawn().glyphs(13, 9) == "►@"
 }
 
 test "any day opens with a true screen" (day: Day, seed: Seed) {
@@ -449,13 +446,13 @@ test "corn that stands behind the mower at the start is drawn as corn" {
   var game = Game.new(:monday, 2)
   behind = game.plain.mower.behind()
   expect game.plain.ticks_left(behind) == 0
-  expect game.look().glyphs(behind.x, behind.y) == "ΨΨ"
+  expect game.player.as_drawn().glyphs(behind.x, behind.y) == "ΨΨ"
 }
 
 test "the lanes can still be told from the corn between them once they've grown over" {
   var game = Game.new(:monday, 3)
   for _ in 0..600 { game.tick() }
-  expect game.look().text(9, 22, 32) == "ΨΨ▓▓ΨΨ▓▓ΨΨ"
+  expect game.player.as_drawn().text(9, 22, 32) == "ΨΨ▓▓ΨΨ▓▓ΨΨ"
 }
 
 test "a cell with several visitors shows the last one in, and that it's shared" {
@@ -465,7 +462,7 @@ test "a cell with several visitors shows the last one in, and that it's shared" 
     cells = game.plain.people.filter_map(person => person.at)
     shared = cells.first_where(cell => cells.count(other => other == cell) > 1) else continue
     last = game.plain.people.last_where(person => person.at == shared) else panic("they're there")
-    expect game.look().glyphs(shared.x, shared.y) == "{last.guest.name[..1]}+"
+    expect game.player.as_drawn().glyphs(shared.x, shared.y) == "{last.guest.name[..1]}+"
     return
   }
 }
@@ -473,9 +470,9 @@ test "a cell with several visitors shows the last one in, and that it's shared" 
 test "the list says when someone will be out, once the mower has cut them a way" {
   var game = Game.new(:monday, 1)
   for _ in 0..200 { game.tick() }
-  expect game.look().words(3, list_column) == "■■■──════ no way out :("
+  expect game.player.as_drawn().words(3, list_column) == "■■■──════ no way out :("
   for _ in 0..50 { game.tick() }
-  expect game.look().words(3, list_column) == "■■■──════ out at 40 :)"
+  expect game.player.as_drawn().words(3, list_column) == "■■■──════ out at 40 :)"
 }
 
 // Expects the page to own up to this many entries that the player didn't see come about.
@@ -498,8 +495,9 @@ test "the exit book has everyone once, in the order that they left, and says who
   var game = Game.new(day, seed)
   while game.player.app.phase is :mowing { game.tick() }
   expect game.plain.people.all(person => person.has_gone)
-  expect game.look().book_lines(1, 24) == signers(game.plain).map(person => book_line(person))
-  expect_true_unseen_line(game.look(), 0)
+  expect game.player.as_drawn().book_lines(1, 24)
+    == signers(game.plain).map(person => book_line(person))
+  expect_true_unseen_line(game.player.as_drawn(), 0)
   screen = game.player.screen()
   expect screen.contains(outcome) and not screen.contains("steer")
 
@@ -533,11 +531,11 @@ test "whenever a lost day is ended, the book has just those who came in" (day: D
   game.player.press("e")
   game.plain.end_day()
 
-  lines = game.look().book_lines(1, 24)
+  lines = game.player.as_drawn().book_lines(1, 24)
   expect lines.size == came_in and lines == signers(game.plain).map(person => book_line(person))
   expect lines[..seen.size] == seen
-  expect_true_unseen_line(game.look(), came_in - seen.size)
-  expect_true_heading(game.look(), game.plain, day, seed)
+  expect_true_unseen_line(game.player.as_drawn(), came_in - seen.size)
+  expect_true_heading(game.player.as_drawn(), game.plain, day, seed)
   expect_true_list(list_alone(game.player.app), game.plain, none)
   (screen, at_home) = (game.player.screen(), day.guests - came_in)
   expect screen.contains("try again") and not screen.contains("…")
@@ -550,16 +548,17 @@ test "the stars of a day that was won are still shown on the next" {
   var game = Game.new(:monday, 6)
   while game.player.app.phase is :mowing { game.tick() }
   stars = game.plain.people.sum(person => person.stars())
-  _ = game.look()
+  _ = game.player.as_drawn()
   game.player.press("\r")
   game.player.press("\r")
-  expect stars > 0 and game.look().words(0).ends_with("Tuesday Delighted 0/2 Stars {stars} seed 6")
+  expect stars > 0
+    and game.player.as_drawn().words(0).ends_with("Tuesday Delighted 0/2 Stars {stars} seed 6")
 }
 
 test "each briefing gives the quota, the colors, and the habit of everyone who's coming" {
   day = each(Day.all)
   var player = Player.at_briefing(day)
-  screen = read_back(player.frame())
+  screen = player.as_drawn()
   lines = List.filled_by(24, row => screen.words(row, 1, 79))
   guests = player.app.farm.maze.visits.map(visit => visit.guest)
   expect lines.has("Delight {day.quota} of today's {guests.size} guests.")
@@ -585,8 +584,8 @@ test "each briefing gives the quota, the colors, and the habit of everyone who's
 test "a small letter leaves room for a dot" {
   var game = Game.new(:monday, 1)
   for _ in 0..300 { game.tick() }
-  game.player.press(" \x1b[A")
-  screen = game.look()
+  game.player.press(" {up}")
+  screen = game.player.as_drawn()
   for (x, y, glyphs) in [(1, 8, "b•"), (2, 1, "a•"), (1, 1, "•@"), (1, 2, "•↑"), (1, 3, "•↑")] {
     expect screen.glyphs(x, y) == glyphs
   }

@@ -1,10 +1,9 @@
 import ./app { Phase }
-import ./autopilot { Autopilot }
-import ./display
-import ./player { Player }
+import ./autopilot
+import ./player { Player, down, left, right, up }
 
 test "the maze has two gates, and its paths grow over" {
-  var player = Player.new()
+  var player = Player.mowing(:monday)
   before = player.screen()
   expect before.contains("IN") and before.contains("OUT")
   player.wait(20s)
@@ -12,23 +11,23 @@ test "the maze has two gates, and its paths grow over" {
 }
 
 test "the arrows, WASD and HJKL all steer" {
-  (keys, glyphs) = each(("\x1b[A", "▲▲"), ("s", "▼▼"), ("h", "◄◄"), ("", "►►"))
-  var player = Player.new()
+  (keys, glyphs) = each((up, "▲▲"), ("s", "▼▼"), ("h", "◄◄"), ("", "►►"))
+  var player = Player.mowing(:monday)
   player.press(keys)
   player.wait(200ms)
-  expect player.screen().contains(glyphs)
+  expect player.shows(glyphs)
 }
 
 test "each steering key plans the turn that README.md gives it" {
   (heading, keys) = each(
-    (Heading.north, ["\x1b[A", "w", "k"]),
-    (:east, ["\x1b[C", "d", "l"]),
-    (:south, ["\x1b[B", "s", "j"]),
-    (:west, ["\x1b[D", "a", "h"]),
+    (Heading.north, [up, "w", "k"]),
+    (Heading.east, [right, "d", "l"]),
+    (Heading.south, [down, "s", "j"]),
+    (Heading.west, [left, "a", "h"]),
   )
 
   // The mower starts eastward, so a first turn is needed for east to be a change.
-  var player = Player.new()
+  var player = Player.mowing(:monday)
   if heading is :east { player.press("w") }
   var steered = copy player.app
   steered.steer(heading)
@@ -43,11 +42,11 @@ test "each steering key plans the turn that README.md gives it" {
 }
 
 test "the W that the help line names steers as a capital too" {
-  var player = Player.new()
-  expect player.screen().contains("WASD")
+  var player = Player.mowing(:monday)
+  expect player.shows("WASD")
   player.press("W")
   player.wait(200ms)
-  expect player.screen().contains("▲▲")
+  expect player.shows("▲▲")
 }
 
 test "on every screen, each letter does the same with Caps Lock on" {
@@ -55,10 +54,10 @@ test "on every screen, each letter does the same with Caps Lock on" {
   phase = each(Phase.all)
   if phase is not :briefing { player.press("\r") }
   if phase is :paused { player.press(each(" ", "q")) }
-  while phase is :closed and player.app.phase is :mowing { player.app.tick() }
+  if phase is :closed { player.mow_until_closed() }
 
   // The mower starts eastward, so a first turn is needed for east to be a change.
-  if each(false, true) { player.press("\x1b[A") }
+  if each(false, true) { player.press(up) }
   player.session.resize(each((80, 24), (79, 24)))
   _ = player.screen()
   expect player.app.phase == phase
@@ -74,7 +73,7 @@ test "on every screen, each letter does the same with Caps Lock on" {
 
 test "two keys that arrive together are taken in the order that they were typed" {
   (keys, x, y) = each(("wa", 12, 7), ("aw", 11, 8))
-  var player = Player.new()
+  var player = Player.mowing(:monday)
   player.press(keys)
   for _ in 0..3 {
     from = player.app.farm.mower.at
@@ -85,18 +84,18 @@ test "two keys that arrive together are taken in the order that they were typed"
 }
 
 test "a visitor appears at the entrance, shown by their initial" {
-  var player = Player.new()
+  var player = Player.mowing(:monday)
   player.wait(2900ms)
-  expect not player.screen().contains("A>")
+  expect not player.shows("A>")
   player.wait(100ms)
-  expect player.screen().contains("A>")
+  expect player.shows("A>")
 }
 
 test "the roster shows who's coming and who's inside, and Tab picks whose route is drawn" {
-  var player = Player.new()
-  expect player.screen().contains("s, in 3s") and not player.screen().contains("•")
+  var player = Player.mowing(:monday)
+  expect player.shows("s, in 3s") and not player.shows("•")
   player.wait(5s)
-  expect player.screen().contains("►Ada  left wall    2/") and player.screen().contains("•")
+  expect player.shows("►Ada  left wall    2/") and player.shows("•")
 
   player.wait(24s)
   first = player.app.watched()
@@ -112,80 +111,79 @@ test "each briefing fits, and the day waits for Enter" {
   player.wait(1s)
   screen = player.screen()
   expect screen.contains(day.newcomer.description) and screen.contains("start the mower")
-  expect not screen.contains("…") and player.app.farm.maze.now == 0
+  expect not screen.contains("…") and player.now() == 0
 }
 
 test "the steering help waits until the briefing is over" {
   var player = Player.at_briefing(each(week.Day.all))
   player.session.resize(each((80, 24), (131, 50)))
-  expect not player.screen().contains("WASD")
+  expect not player.shows("WASD")
   player.press("\r")
-  expect player.screen().contains("WASD")
+  expect player.shows("WASD")
 }
 
 test "a pause stops every clock" {
-  var player = Player.new()
+  var player = Player.mowing(:monday)
   player.wait(5s)
   player.press(" ")
   before = player.app.farm
   player.press("w")
   player.wait(5s)
-  expect player.screen().contains("Paused") and player.app.farm == before
+  expect player.shows("Paused") and player.app.farm == before
   player.press("c ")
   player.wait(1s)
-  expect player.app.farm.maze.now == 60
+  expect player.now() == 60
 }
 
 test "in a pause, Tab still picks another visitor, and Enter mows on" {
-  var player = Player.new()
-  for _ in 0..300 { player.app.tick() }
+  var player = Player.mowing(:monday)
+  player.mow_until(300)
   player.press(" \t")
-  expect player.screen().contains("►Bram") and player.app.phase == :paused
+  expect player.shows("►Bram") and player.app.phase == :paused
   player.press("\r")
-  expect player.app.phase == :mowing and player.screen().contains("►Bram")
+  expect player.app.phase == :mowing and player.shows("►Bram")
   player.press(" ")
-  expect player.screen().contains("►Bram")
+  expect player.shows("►Bram")
 }
 
 test "the day can be restarted from a pause" {
-  var player = Player.new()
+  var player = Player.mowing(:monday)
   player.wait(5s)
   player.press(" r")
   expect player.app == App.new(1, :monday)
 }
 
 test "the game waits while the terminal is too small" {
-  var player = Player.new()
+  var player = Player.mowing(:monday)
   player.session.resize(each((79, 24), (80, 23), (1, 1)))
   _ = player.screen()
   player.wait(1s)
-  expect player.app.farm.maze.now == 0
+  expect player.now() == 0
   player.session.resize((131, 50))
   _ = player.screen()
   player.wait(1s)
-  expect player.app.farm.maze.now == 10 and player.screen().contains("OUT")
+  expect player.now() == 10 and player.shows("OUT")
 }
 
 test "the game is centered in a larger terminal" {
   var player = Player.at_briefing(:monday, 3)
   player.session.resize((101, 31))
   player.press(" ")
-  screen = display.read_back(player.frame())
+  screen = player.as_drawn()
   expect screen.text(3, 10, 17) == " MOWING" and screen.text(26, 10, 17) == " Paused"
 }
 
 test "a terminal that's too small says so, and q quits at once" {
-  var player = Player.new()
+  var player = Player.mowing(:monday)
   player.session.resize((79, 24))
-  expect player.screen().contains("needs 80 columns and 24 rows")
+  expect player.shows("needs 80 columns and 24 rows")
   player.press("q")
   expect player.session.has_quit()
 }
 
 test "a day with no steering ends at the exit book, and has to be played again" {
-  var player = Player.at_briefing(:saturday)
-  player.press("\r")
-  while player.app.phase is :mowing { player.app.tick() }
+  var player = Player.mowing(:saturday)
+  player.mow_until_closed()
   screen = player.screen()
   expect screen.contains("try Saturday") and not screen.contains("…")
   for entry in player.app.farm.maze.book() {
@@ -205,7 +203,7 @@ test "no run of keys and waits breaks the screen" (day: week.Day, choices: List<
   for choice in choices.first_items(30) {
     events = player.session.active_events()
     player.session.send_event(events[choice % events.size])
-    expect player.screen().contains("MOWING THE LIVING MAZE")
+    expect player.shows("MOWING THE LIVING MAZE")
     if player.session.has_quit() { return }
     player.wait(300ms)
   }
@@ -213,13 +211,8 @@ test "no run of keys and waits breaks the screen" (day: week.Day, choices: List<
 
 test "the last page gives the week's stars" {
   set_time_limit(120s)
-  var player = Player.at_briefing(:saturday), pilot = Autopilot.new(4)
-  player.press("\r")
-  while player.app.phase is :mowing {
-    if pilot.next_key(player.app.farm) is some(heading) { player.app.steer(heading) }
-    player.app.tick()
-  }
-
+  var player = Player.mowing(:saturday)
+  autopilot.play_day(edit player.app)
   screen = player.screen()
   expect screen.contains("That's the week, with {player.app.stars()} stars")
   expect screen.contains("go on") and not screen.contains("…")
@@ -227,8 +220,7 @@ test "the last page gives the week's stars" {
 
 test "the longest seed leaves room for the score" {
   day = each(week.Day.all)
-  var player = Player.at_briefing(day, 4_294_967_295)
-  player.press("\r")
+  var player = Player.mowing(day, 4_294_967_295)
   heading = player.screen().lines()[0].words().list().join(" ")
   expect heading.ends_with("{day.title} Delighted 0/{day.quota} Stars 0 seed 4294967295")
 }
