@@ -1,4 +1,4 @@
-// What a terminal makes of the game's output, for tests of whether it can be read.
+// Reads the screen back for the tests, and works out what a terminal makes of its colors.
 import colors { ColorSupport }
 import extra/tui { Color, Style }
 
@@ -44,6 +44,20 @@ pub fn Screen.styles_on_map(self, chars: Str) -> List<Style> {
   @rows[1..20]
     .flat_map(row => row[..55].filter(((char, _)) => chars.contains("{char}")))
     .map(((_, style)) => style)
+}
+
+// The list starts at this column, with the mark for whoever is watched.
+pub const list_column = 56
+
+// Returns the lines of the book that are in these rows. They're the ones with a remark in quotes.
+pub fn Screen.book_lines(self, from_row: Int, to_row: Int) -> List<Text> {
+  var lines = List<Text>()
+  for row in from_row..to_row {
+    text = @words(row, 1, 79)
+    if text.cut('"') is (line, some(_)) { lines.push(line.trim()) }
+  }
+
+  lines
 }
 
 // Returns what a terminal with these colors is sent for this frame.
