@@ -2,7 +2,6 @@
 import ./app { App, Seed }
 import ./player { Player, backspace, down, left, right, up }
 import ./grid
-import ./week
 
 fn after_pressing(keys: Str, seed: Seed = 3) -> Player {
   var player = Player.at_briefing(:monday, seed)
@@ -130,23 +129,4 @@ test "routes of 40 legs, one after another, last until the day closes" {
   expect player.shows("►Cleo left wall   41/30s") and player.shows("  47.5s stranded")
   expect player.drive() == 1005 and player.shows("exit book") and player.shows("try again")
   expect player.book() == "Bram 475 stranded, Ada 850 stranded, Cleo 475 stranded"
-}
-
-test "each briefing, and the help line in a pause, explain the keys" {
-  var player = Player.at_briefing(each(week.Day.all))
-  briefing = player.screen().replace("│", " ").words().list().join(" ")
-  for words in [
-    "steering key adds a leg",
-    "Backspace takes one off",
-    "c clears it",
-    "pause and plan",
-  ] {
-    expect briefing.contains(words)
-  }
-
-  expect briefing.starts_with("MOWING THE LIVING MAZE") and briefing.contains("q quit")
-  expect player.frame().runs()[23].all(run => run.text.is_blank())
-  player.press(" ")
-  expect player.screen().lines()[23]
-    == " Paused  Arrows draw  Bksp undo  c clear  Space go  Tab watch  r restart  q quit"
 }

@@ -9,7 +9,7 @@ import ./grid { Heading }
 import ./model { Model, Person }
 import ./player { Player, up }
 import ./roster
-import ./screen_checks { expect_colored_verdicts, expect_true_heading, expect_true_list }
+import ./screen_checks { expect_true_heading, expect_true_list }
 import ./screen_model { book_line, signers }
 import ./week { Day }
 
@@ -206,32 +206,6 @@ test "the stars of a day that was won are still shown on the next" {
   game.player.press("\r")
   expect stars > 0
     and game.player.as_drawn().words(0).ends_with("Tuesday Delighted 0/2 Stars {stars} seed 6")
-}
-
-test "each briefing gives the quota, the colors, and the habit of everyone who's coming" {
-  day = each(Day.all)
-  var player = Player.at_briefing(day)
-  screen = player.as_drawn()
-  lines = List.filled_by(24, row => screen.words(row, 1, 79))
-  guests = player.app.farm.maze.visits.map(visit => visit.guest)
-  expect lines.has("Delight {day.quota} of today's {guests.size} guests.")
-
-  legend = lines.find_where(line => line.contains("Their color")) else panic("there's no legend")
-  expect expect_colored_verdicts(screen, legend, legend + 2) == 3
-  expect lines[legend..legend + 2].join(" ").contains("bored :|, delighted :) or stranded :(")
-
-  for guest in guests {
-    line = match guest.habit {
-      :left_wall => "left wall keeps a hand on the left wall"
-      :right_wall => "right wall keeps a hand on the right wall"
-      :chaser => "chaser runs after anyone in sight"
-      :strider => "strider takes the longest lane"
-      :loner => "loner turns away from other people"
-      :explorer => "explorer takes the most overgrown lane"
-    }
-
-    expect lines.has(if guest.habit == day.newcomer { "NEW {line}" } else { line })
-  }
 }
 
 test "a small letter leaves room for a dot" {

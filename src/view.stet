@@ -3,9 +3,10 @@ import colors { ColorSupport }
 import extra/term_ui as ui
 import extra/tui { Key, Style }
 import ./app { App }
+import ./briefing
+import ./exit_book
 import ./grid { Heading }
 import ./marks
-import ./pages
 import ./picture
 import ./roster
 import ./route
@@ -56,7 +57,7 @@ fn farm_screen(app: App, palette: ColorSupport) {
   if app.phase is :closed { return }
   lines = status_lines(app)
   ui.column(height: :fixed(rows_under_map), padding: (1, 0), () => {
-    pages.latest_entries(app, rows_under_map - lines.size)
+    exit_book.latest_entries(app, rows_under_map - lines.size)
     ui.spacer()
     for line in lines { ui.label(line, style: Style { bold: true }) }
   })
@@ -121,8 +122,8 @@ fn controls(edit app: App) {
       if ui.is_pressed(:char(' ')) { app.pause() }
       if is_letter_pressed('q') { app.ask_to_quit() }
     }
-    :briefing => page(app.day.title, margin: 0, () => {
-      pages.briefing(app)
+    :briefing => dialog(app.day.title, margin: 0, () => {
+      briefing.page(app.day)
       if ui.is_pressed(:char(' '), help: "pause and plan") { app.pause() }
       page_keys(edit app, "start the mower")
     })
@@ -133,8 +134,8 @@ fn controls(edit app: App) {
       if is_letter_pressed('q') { app.ask_to_quit() }
       if app.is_asking_to_quit and is_letter_pressed('y') { ui.quit() }
     }
-    :closed => page("{app.day.title}'s exit book", margin: 1, () => {
-      pages.exit_book(app)
+    :closed => dialog("{app.day.title}'s exit book", margin: 1, () => {
+      exit_book.page(app)
       page_keys(edit app, if app.is_won() { "go on" } else { "try again" })
     })
   }
@@ -163,7 +164,7 @@ fn handle_pause_key(edit app: App) -> Bool {
   true
 }
 
-fn page(title: Str, margin: Size, children: fn()) {
+fn dialog(title: Str, margin: Size, children: fn()) {
   ui.dialog(
     title,
     title,

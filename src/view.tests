@@ -105,23 +105,6 @@ test "the roster shows who's coming and who's inside, and Tab picks whose route 
   expect player.app.watched() == first
 }
 
-test "each briefing fits, and the day waits for Enter" {
-  day = each(week.Day.all)
-  var player = Player.at_briefing(day)
-  player.wait(1s)
-  screen = player.screen()
-  expect screen.contains(day.newcomer.description) and screen.contains("start the mower")
-  expect not screen.contains("…") and player.now() == 0
-}
-
-test "the steering help waits until the briefing is over" {
-  var player = Player.at_briefing(each(week.Day.all))
-  player.session.resize(each((80, 24), (131, 50)))
-  expect not player.shows("WASD")
-  player.press("\r")
-  expect player.shows("WASD")
-}
-
 test "a pause stops every clock" {
   var player = Player.mowing(:monday)
   player.wait(5s)

@@ -1,59 +1,17 @@
-// The pages of words: the morning's briefing and the exit book.
+// Shows the exit book: its last lines under the map, and the page that closes each day.
 import extra/term_ui as ui
 import extra/tui { Run, Style }
 import ./app { App }
 import ./book { Entry }
 import ./picture { verdict_style }
-import ./roster { face, stars }
+import ./roster { stars }
 import ./ticks
 import ./week
 
-const bold = Style { bold: true }
 const faint = Style { dim: true }
 
-// On Saturday, this takes every row but the heading's and the last.
-pub fn briefing(app: App) {
-  day = app.day
-  ui.styled_text([
-    Run {
-      text: "Your mower can't stop, and the corn grows back unless feet keep it down. "
-        + "Keep each visitor lost for as long as they paid for, and then mow them a way OUT. "
-        + "Anyone who sees the exit walks straight to it. The dots show where one of them will walk. "
-        + "Their color says how they'd leave now, and a face grades their forecast: ",
-    },
-    verdict_run(:bored),
-    Run { text: ", " },
-    verdict_run(:delighted),
-    Run { text: " or " },
-    verdict_run(:stranded),
-  ])
-
-  ui.text(
-    "In a pause, each steering key adds a leg to a route. Backspace takes one off, and c clears it. "
-      + "The map previews it: → your way, × not reached, @ where you'll end, "
-      + "and a small letter where each visitor will be."
-  )
-
-  ui.column(() => {
-    for habit in day.habits() {
-      is_new = habit == day.newcomer
-      line = "{if is_new { "NEW" } else { "   " }} {habit.title.pad_end(11)} {habit.description}"
-      ui.label(line, style: Style { bold: is_new })
-    }
-  })
-
-  ui.label("Delight {day.quota} of today's {day.guests} guests.", style: bold)
-}
-
-fn verdict_run(verdict: book.Verdict) -> Run {
-  Run {
-    text: "{verdict.name} {face(verdict)}",
-    style: Style { ..verdict_style(verdict), bold: true },
-  }
-}
-
 // The whole of the day's book, and what comes of it.
-pub fn exit_book(app: App) {
+pub fn page(app: App) {
   entries = app.farm.maze.book()
   ui.column(() => {
     for entry in entries { book_line(entry) }
@@ -77,7 +35,7 @@ pub fn exit_book(app: App) {
     "That's the week, with {app.stars().with_noun("star", "stars")}. The farmer gives you the keys to the mower."
   }
 
-  ui.text("{tally} {outcome}", style: bold)
+  ui.text("{tally} {outcome}", style: Style { bold: true })
 }
 
 // The last few lines of the book, for under the map.
