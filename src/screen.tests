@@ -1,16 +1,12 @@
 // The player steers by what the screen says. These tests read it back, character by character,
 // and compare it with the plain model.
 import random
-import extra/tui { Style }
-import ./app { App, Seed }
-import ./display { Screen, list_column, read_back }
+import ./app { Seed }
+import ./display { list_column }
 import ./game { Game, random_legs }
 import ./grid { Heading }
 import ./model { Model, Person }
-import ./player { Player, up }
-import ./roster
-import ./screen_checks { expect_true_heading, expect_true_list }
-import ./screen_model { book_line, signers }
+import ./player { up }
 import ./week { Day }
 
 // Whether someone's color has just changed, or is about to.
@@ -126,75 +122,6 @@ test "the list says when someone will be out, once the mower has cut them a way"
   expect game.player.as_drawn().words(3, list_column) == "■■■──════ no way out :("
   for _ in 0..50 { game.tick() }
   expect game.player.as_drawn().words(3, list_column) == "■■■──════ out at 40 :)"
-}
-
-// Expects the page to own up to this many entries that the player didn't see come about.
-fn expect_true_unseen_line(screen: Screen, count: Int) {
-  rows = List.filled_by(24, row => screen.words(row, 1, 79))
-  expect rows.count(row => row.contains("unseen")) == min(count, 1)
-  if count == 0 { return }
-  last_entry = rows.find_last_where(row => row.contains("\"")) else panic("the book is blank")
-  visits = if count == 1 { "visit" } else { "{count} visits" }
-  expect rows[last_entry + 1] == "The last {visits} finished unseen, with nobody steering."
-}
-
-// Left alone on Monday, seed 1 delights one guest and seed 6 delights two, which is the quota.
-test "the exit book has everyone once, in the order that they left, and says who's hired" {
-  (day, seed, outcome) = each(
-    (Day.monday, Seed(1), "1 delighted, and you needed 2. The farmer says to try Monday again."),
-    (:monday, 6, "2 delighted, and you needed 2. You're hired for Tuesday."),
-    (:saturday, 1, "1 delighted, and you needed 5. The farmer says to try Saturday again."),
-  )
-  var game = Game.new(day, seed)
-  while game.player.app.phase is :mowing { game.tick() }
-  expect game.plain.people.all(person => person.has_gone)
-  expect game.player.as_drawn().book_lines(1, 24)
-    == signers(game.plain).map(person => book_line(person))
-  expect_true_unseen_line(game.player.as_drawn(), 0)
-  screen = game.player.screen()
-  expect screen.contains(outcome) and not screen.contains("steer")
-
-  is_won = outcome.contains("hired")
-  expect screen.contains("go on") == is_won and screen.contains("try again") != is_won
-}
-
-// The page covers some of the list, so this draws the list alone.
-fn list_alone(app: App) -> Screen {
-  var frame = tui.Frame.new((roster.width, 23))
-  roster.draw(edit frame, app, :ansi256)
-  margin = List.filled(list_column, (' ', Style {}))
-  Screen { rows: [margin + margin] + read_back(frame).rows.map(row => margin + row) }
-}
-
-test "whenever a lost day is ended, the book has just those who came in" (day: Day, seed: Seed) {
-  set_time_limit(120s)
-  var game = Game.new(day, seed), rng = random.new(seed)
-  while not game.plain.is_lost(day.quota) or rng.chance(0.98) {
-    if game.plain.is_over() { return }
-    if rng.chance(0.1) { game.steer(Heading.all[rng.below(4)]) }
-    game.tick()
-  }
-
-  if game.plain.is_over() { return }
-  if rng.chance(0.5) { game.draw(random_legs(game.plain, edit rng)) }
-  if rng.chance(0.5) { game.resume() }
-  game.expect_true_screen()
-  came_in = game.plain.people.count(person => person.guest.arrival <= game.plain.now)
-  seen = signers(game.plain).map(person => book_line(person))
-  game.player.press("e")
-  game.plain.end_day()
-
-  lines = game.player.as_drawn().book_lines(1, 24)
-  expect lines.size == came_in and lines == signers(game.plain).map(person => book_line(person))
-  expect lines[..seen.size] == seen
-  expect_true_unseen_line(game.player.as_drawn(), came_in - seen.size)
-  expect_true_heading(game.player.as_drawn(), game.plain, day, seed)
-  expect_true_list(list_alone(game.player.app), game.plain, none)
-  (screen, at_home) = (game.player.screen(), day.guests - came_in)
-  expect screen.contains("try again") and not screen.contains("…")
-  expect screen.contains("home") == (at_home > 0)
-  expect at_home == 0
-    or screen.contains(" {at_home} guest{if at_home > 1 { "s" } else { "" }} stayed")
 }
 
 test "the stars of a day that was won are still shown on the next" {

@@ -1,5 +1,4 @@
 import ./app { Phase }
-import ./autopilot
 import ./player { Player, down, left, right, up }
 
 test "the maze has two gates, and its paths grow over" {
@@ -164,23 +163,6 @@ test "a terminal that's too small says so, and q quits at once" {
   expect player.session.has_quit()
 }
 
-test "a day with no steering ends at the exit book, and has to be played again" {
-  var player = Player.mowing(:saturday)
-  player.mow_until_closed()
-  screen = player.screen()
-  expect screen.contains("try Saturday") and not screen.contains("…")
-  for entry in player.app.farm.maze.book() {
-    expect screen.lines().any(
-      line => line.contains("{entry.guest.name} ")
-        and line.contains("{entry.ticks / 10}.{entry.ticks % 10}s")
-        and line.contains(entry.verdict().name)
-    )
-  }
-
-  player.press("\r")
-  expect player.app == App.new(1, :saturday)
-}
-
 test "no run of keys and waits breaks the screen" (day: week.Day, choices: List<u8>) {
   var player = Player.at_briefing(day)
   for choice in choices.first_items(30) {
@@ -190,15 +172,6 @@ test "no run of keys and waits breaks the screen" (day: week.Day, choices: List<
     if player.session.has_quit() { return }
     player.wait(300ms)
   }
-}
-
-test "the last page gives the week's stars" {
-  set_time_limit(120s)
-  var player = Player.mowing(:saturday)
-  autopilot.play_day(edit player.app)
-  screen = player.screen()
-  expect screen.contains("That's the week, with {player.app.stars()} stars")
-  expect screen.contains("go on") and not screen.contains("…")
 }
 
 test "the longest seed leaves room for the score" {

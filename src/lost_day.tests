@@ -1,22 +1,10 @@
-// Days that can no longer be won, played from the keyboard.
-import ./app { App, Seed }
+// When a day is called lost, and when e ends it. The page that follows is in exit_book.tests.
+import ./app { App }
 import ./player { Player, right, up }
 
 const lost_line = " Today's quota is out of reach. Press e to end the day."
 
 fn Player.under_map(edit self) -> List<Text> { @screen().lines()[20..23].map(line => "{line}") }
-
-// Returns the rows of the exit book's page that aren't blank, without the guests' remarks.
-fn Player.page(edit self) -> List<Text> {
-  var rows = List<Text>()
-  for line in @screen().lines() {
-    row = line.strip_prefix("│") else continue
-    words = row.replace("│", "").cut('"').0.words().list().join(" ")
-    if not words.is_empty() { rows.push(words) }
-  }
-
-  rows
-}
 
 test "the line appears on the tick that the day is lost, and the mower goes on" {
   var player = Player.at_briefing(:monday, 7)
@@ -80,18 +68,6 @@ test "the route's line, a message and the lost day's line all fit, and E ends th
 
   player.press("E")
   expect player.app.route.is_empty() and not player.shows("PREVIEW") and not player.shows("…")
-  expect player.page().map(row => row.cut_text(" of ").0).first_items(8) == [
-    "Bram 32.4s",
-    "Cleo 22.4s",
-    "Ada 53.6s",
-    "Dev 21.6s",
-    "Edie 20.8s",
-    "Finn 21.6s",
-    "Gus 11.2s",
-    "2 guests stayed home.",
-  ]
-  expect player.page()[2].ends_with("delighted **")
-  expect player.page().count(row => row.ends_with("bored")) == 6
 
   player.press("\r")
   expect player.app == App.new(22, :saturday) and player.shows("Stars 0")
@@ -107,78 +83,9 @@ test "the three lines fit even when the day is lost with nobody in the book" {
   expect lines[0].starts_with(" Route:") and lines[1..] == [" The fence is in the way.", lost_line]
 }
 
-test "e opens the book at once, and whoever hasn't come stays home" {
-  var player = Player.mowing(:monday, 7)
-  player.mow_until(450)
-  player.press("e")
-  expect player.now() == 450 and not player.shows("out of reach")
-  expect player.page() == [
-    "Ada 29.6s of 45s bored",
-    "Bram 16.8s of 30s bored",
-    "1 guest stayed home.",
-    "0 delighted, and you needed 2. The farmer says to try Monday again.",
-    "enter try again q quit",
-  ]
-
-  player.press("\r")
-  expect player.app == App.new(7, :monday)
-}
-
-test "a guest who's still inside finishes their visit, and is in the book" {
-  (seed, tick, last_line) = each(
-    (Seed(2), 1093, "Cleo 662 stranded"),
-    (7, 530, "Cleo 168 bored"),  // She comes in on this very tick.
-  )
-  var player = Player.mowing(:monday, seed)
-  player.mow_until(tick)
-  player.press(each("e", "E", " e"))
-  expect player.app.phase == :closed and player.app.farm.maze.book().size == 3
-  expect player.book().ends_with(last_line) and not player.shows("home")
-}
-
 test "e does nothing while the terminal is too small to show the line" {
   var player = Player.mowing(:monday, 7)
   player.mow_until(450)
   player.session.resize((79, 24))
   player.expect_nothing_from("eE")
-}
-
-test "the page says that the last visit finished unseen, just under the entries" {
-  var player = Player.mowing(:thursday, 0)
-  player.mow_until(990)
-  player.press("e")
-  expect player.page()[5].starts_with("Edie 60.0s") and player.page()[5].ends_with("stranded")
-  expect player.page()[6] == "The last visit finished unseen, with nobody steering."
-  expect not player.shows("home")
-}
-
-test "the page counts the unseen visits before those who stayed home, and it all fits" {
-  var player = Player.mowing(:saturday, 9)
-  player.mow_until(771)
-  player.press("e")
-  page = player.page()
-  expect page[..5].map(row => row.cut(' ').0) == ["Ada", "Bram", "Cleo", "Edie", "Finn"]
-  expect page[..5].all(row => row.ends_with("bored"))
-  expect page[5].starts_with("Dev 48.0s") and page[6].starts_with("Gus 72.0s")
-  expect page[5..7].all(row => row.ends_with("delighted *"))
-  expect page[7..9]
-    == ["The last 2 visits finished unseen, with nobody steering.", "2 guests stayed home."]
-  expect player.shows("try again") and not player.shows("…")
-}
-
-test "nothing is said of unseen visits if nobody was inside, or the day closed by itself" {
-  var player = Player.mowing(:monday, 7)
-  player.mow_until(each(450, 698))
-  player.press("e")
-  expect player.shows("try again") and not player.shows("unseen")
-}
-
-test "one attempt's unseen visits aren't put down to the next" {
-  var player = Player.mowing(:monday, 7)
-  player.mow_until(530)
-  player.press("e")
-  expect player.shows("unseen")
-  player.press("\r\r")
-  player.mow_until(698)
-  expect player.shows("try again") and not player.shows("unseen")
 }
