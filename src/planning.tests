@@ -1,7 +1,9 @@
 // Drawing and driving routes from the keyboard. Each test begins at Monday's briefing.
 import ./app { App, Seed }
+import ./display { list_column }
+import ./game { Game }
+import ./grid { Heading }
 import ./player { Player, backspace, down, left, right, up }
-import ./grid
 
 fn after_pressing(keys: Str, seed: Seed = 3) -> Player {
   var player = Player.at_briefing(:monday, seed)
@@ -129,4 +131,24 @@ test "routes of 40 legs, one after another, last until the day closes" {
   expect player.shows("►Cleo left wall   41/30s") and player.shows("  47.5s stranded")
   expect player.drive() == 1005 and player.shows("exit book") and player.shows("try again")
   expect player.book() == "Bram 475 stranded, Ada 850 stranded, Cleo 475 stranded"
+}
+
+test "a guest who isn't in yet has a preview, and it comes true" {
+  var game = Game.new(:monday, 2)
+  game.draw([Heading.east, :east, :east, :east, :east, :south, :south])
+  expect game.player.as_drawn().words(22) == "Route: 7 legs. It ends after 3.1s."
+  expect game.player.as_drawn().words(3, list_column) == "in 3s no way out :("
+
+  game.draw([Heading.east])
+  expect game.player.as_drawn().words(22) == "Route: 8 legs. It ends after 3.6s."
+  expect game.player.as_drawn().words(3, list_column) == "in 3s out at 32 :)"
+  expect game.player.as_drawn().glyphs(1, 1).starts_with("a")
+
+  game.resume()
+  while game.player.app.phase is :mowing { game.tick() }
+  screen = game.player.as_drawn()
+  expect game.player.now() == 36 and screen.words(23).starts_with("Paused")
+  expect screen.glyphs(25, 13) == "►►"
+  expect screen.glyphs(1, 1).contains("A")
+  expect screen.words(3, list_column + 10) == "out at 32 :)"
 }

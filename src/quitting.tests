@@ -122,3 +122,11 @@ test "with the maze in view, nothing quits but y in answer to q" (is_lost: Bool,
     expect not is_asking or player.app.phase == :paused
   }
 }
+
+test "a terminal that's too small says so, and q quits at once" {
+  var player = Player.mowing(:monday)
+  player.session.resize((79, 24))
+  expect player.shows("needs 80 columns and 24 rows")
+  player.press("q")
+  expect player.session.has_quit()
+}

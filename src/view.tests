@@ -1,13 +1,8 @@
+// The keys, the pause, the heading and the terminal's size. Routes are in planning.tests, q is in
+// quitting.tests, and e is in lost_day.tests.
 import ./app { Phase }
+import ./game { Game }
 import ./player { Player, down, left, right, up }
-
-test "the maze has two gates, and its paths grow over" {
-  var player = Player.mowing(:monday)
-  before = player.screen()
-  expect before.contains("IN") and before.contains("OUT")
-  player.wait(20s)
-  expect player.screen().count("Ψ") > before.count("Ψ")
-}
 
 test "the arrows, WASD and HJKL all steer" {
   (keys, glyphs) = each((up, "▲▲"), ("s", "▼▼"), ("h", "◄◄"), ("", "►►"))
@@ -82,28 +77,6 @@ test "two keys that arrive together are taken in the order that they were typed"
   expect player.app.farm.mower.at == grid.Spot { x, y }
 }
 
-test "a visitor appears at the entrance, shown by their initial" {
-  var player = Player.mowing(:monday)
-  player.wait(2900ms)
-  expect not player.shows("A>")
-  player.wait(100ms)
-  expect player.shows("A>")
-}
-
-test "the roster shows who's coming and who's inside, and Tab picks whose route is drawn" {
-  var player = Player.mowing(:monday)
-  expect player.shows("s, in 3s") and not player.shows("•")
-  player.wait(5s)
-  expect player.shows("►Ada  left wall    2/") and player.shows("•")
-
-  player.wait(24s)
-  first = player.app.watched()
-  player.press("\t")
-  expect player.app.watched() != first
-  player.press("\t")
-  expect player.app.watched() == first
-}
-
 test "a pause stops every clock" {
   var player = Player.mowing(:monday)
   player.wait(5s)
@@ -155,14 +128,6 @@ test "the game is centered in a larger terminal" {
   expect screen.text(3, 10, 17) == " MOWING" and screen.text(26, 10, 17) == " Paused"
 }
 
-test "a terminal that's too small says so, and q quits at once" {
-  var player = Player.mowing(:monday)
-  player.session.resize((79, 24))
-  expect player.shows("needs 80 columns and 24 rows")
-  player.press("q")
-  expect player.session.has_quit()
-}
-
 test "no run of keys and waits breaks the screen" (day: week.Day, choices: List<u8>) {
   var player = Player.at_briefing(day)
   for choice in choices.first_items(30) {
@@ -179,4 +144,15 @@ test "the longest seed leaves room for the score" {
   var player = Player.mowing(day, 4_294_967_295)
   heading = player.screen().lines()[0].words().list().join(" ")
   expect heading.ends_with("{day.title} Delighted 0/{day.quota} Stars 0 seed 4294967295")
+}
+
+test "the stars of a day that was won are still shown on the next" {
+  var game = Game.new(:monday, 6)
+  while game.player.app.phase is :mowing { game.tick() }
+  stars = game.plain.people.sum(person => person.stars())
+  _ = game.player.as_drawn()
+  game.player.press("\r")
+  game.player.press("\r")
+  expect stars > 0
+    and game.player.as_drawn().words(0).ends_with("Tuesday Delighted 0/2 Stars {stars} seed 6")
 }
