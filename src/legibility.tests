@@ -1,15 +1,27 @@
-// Whatever happens in a day, it can be read on each kind of terminal.
+// The colors. Whatever happens in a day, it can be read on each kind of terminal.
 import colors
 import random
+import sockets { FakeSignals }
+import system { FakeEnv, FakeLog, FakeStdin, FakeStdout }
+import unix { FakeTerminal }
 import extra/tui
 import ./app
 import ./book { Verdict }
 import ./display { Monitor, Screen, monitors }
 import ./farm { Farm }
 import ./grid { Heading }
+import ./main { screen_after }
 import ./picture
-import ./player { Player }
+import ./player { Player, right, up }
 import ./week { Day }
+
+// These are for `screen_after`, which runs the real main, since that's what chooses the palette.
+with Env = FakeEnv.new(),
+  Log = FakeLog.new(),
+  Signals = FakeSignals.new(),
+  Stdin = FakeStdin { input: [], stays_open: true },
+  Stdout, Console = FakeStdout.new(),
+  Terminal = FakeTerminal.new()
 
 // A whole day is slow to play, and a few weeks are enough to draw everything many times.
 type FewSeeds = Int where 0 <= it < 4
@@ -140,4 +152,50 @@ test "\"delighted\" is a readable yellow on the briefing and in the book" {
   for (_, style) in screen.rows[row][column..column + words.size] {
     expect style.color == :numbered(226) and monitors.all(monitor => monitor.contrast(style) >= 4.5)
   }
+}
+
+test "in 16 colors, a route can be seen" {
+  screen = screen_after(each("xterm", "screen", "linux"), 3, " {up}{up}{right}")
+  for (mark, count) in [("↑", 4), ("→", 1), ("@", 1)] {
+    expect screen.styles_on_map(mark).count(style => style.color != style.background) == count
+  }
+}
+
+test "in 16 colors, lanes can be told from corn" {
+  screen = screen_after(each("xterm", "screen", "linux"), 3, " {up}{up}{right}c ", 8s)
+  for glyph in [",", ".", "Ψ", "▓", "░"] {
+    styles = screen.styles_on_map(glyph)
+    expect not styles.is_empty() and styles.all(style => style.color != style.background)
+  }
+
+  corn = screen.styles_on_map("Ψ▓").map(style => style.background)
+  expect screen.styles_on_map(",.;░").all(style => not corn.has(style.background))
+}
+
+test "a delighted forecast is yellow, and can be read on a white terminal and a black one" {
+  (term, yellow) = each(("xterm-256color", u8(226)), ("xterm", 11))
+  screen = screen_after(term, 2, " dddddssd")
+  expect screen.text(3, 68, 80) == "out at 32 :)"
+  for (_, style) in screen.rows[3][68..80] {
+    expect style.color == :numbered(yellow)
+    expect monitors.all(monitor => monitor.contrast(style) >= 4.5)
+  }
+
+  // Nobody is watched yet, so Ada's letter has no dot beside it.
+  expect screen.glyphs(1, 1) == "a "
+}
+
+test "with NO_COLOR, no color is sent, and every character is as in 256 colors" {
+  Env.vars["NO_COLOR"] = "1"
+  screen = screen_after("xterm-256color", 2, " dddddssd")
+  expect screen.words(22) == "Route: 8 legs. It ends after 3.6s."
+  expect screen.text(3, 68, 80) == "out at 32 :)"
+  expect screen.rows.all(
+    row => row.all(((_, style)) => style.color is :usual and style.background is :usual)
+  )
+
+  var player = Player.at_briefing(:monday, 2)
+  player.press(" dddddssd")
+  colored = player.on_terminal()
+  for row in 0..24 { expect screen.text(row, 0, 80) == colored.text(row, 0, 80) }
 }

@@ -4,7 +4,6 @@ import system { FakeEnv, FakeLog, FakeStdin, FakeStdout }
 import unix { FakeTerminal }
 import ./autopilot
 import ./display { Screen }
-import ./player { Player, right, up }
 
 with Env = FakeEnv.new(),
   Log = FakeLog.new(),
@@ -91,8 +90,9 @@ test "a terminal that's too small takes no answer to q, and Ctrl-C ends the game
   expect screen.words(22).starts_with("Route: 2 legs.") and screen.words(23).starts_with("Quit?")
 }
 
-// Runs the game, types the keys, and returns what the terminal shows this long afterward.
-fn screen_after(term: Str, seed: Int, keys: Str, time: Duration = 1s) -> Screen {
+// Runs the game, types the keys, and returns what the terminal shows this long afterward. It's
+// for legibility.tests, which can't call main.
+pub fn screen_after(term: Str, seed: Int, keys: Str, time: Duration = 1s) -> Screen {
   run_as_written()
   Env.vars["TERM"] = term
   Env.arguments = ["--seed", "{seed}"]
@@ -100,50 +100,4 @@ fn screen_after(term: Str, seed: Int, keys: Str, time: Duration = 1s) -> Screen 
   Stdin.after(1s + time, "\x03")
   expect main() == 130
   display.played(Stdout.out)
-}
-
-test "in 16 colors, a route can be seen" {
-  screen = screen_after(each("xterm", "screen", "linux"), 3, " {up}{up}{right}")
-  for (mark, count) in [("↑", 4), ("→", 1), ("@", 1)] {
-    expect screen.styles_on_map(mark).count(style => style.color != style.background) == count
-  }
-}
-
-test "in 16 colors, lanes can be told from corn" {
-  screen = screen_after(each("xterm", "screen", "linux"), 3, " {up}{up}{right}c ", 8s)
-  for glyph in [",", ".", "Ψ", "▓", "░"] {
-    styles = screen.styles_on_map(glyph)
-    expect not styles.is_empty() and styles.all(style => style.color != style.background)
-  }
-
-  corn = screen.styles_on_map("Ψ▓").map(style => style.background)
-  expect screen.styles_on_map(",.;░").all(style => not corn.has(style.background))
-}
-
-test "a delighted forecast is yellow, and can be read on a white terminal and a black one" {
-  (term, yellow) = each(("xterm-256color", u8(226)), ("xterm", 11))
-  screen = screen_after(term, 2, " dddddssd")
-  expect screen.text(3, 68, 80) == "out at 32 :)"
-  for (_, style) in screen.rows[3][68..80] {
-    expect style.color == :numbered(yellow)
-    expect display.monitors.all(monitor => monitor.contrast(style) >= 4.5)
-  }
-
-  // Nobody is watched yet, so Ada's letter has no dot beside it.
-  expect screen.glyphs(1, 1) == "a "
-}
-
-test "with NO_COLOR, no color is sent, and every character is as in 256 colors" {
-  Env.vars["NO_COLOR"] = "1"
-  screen = screen_after("xterm-256color", 2, " dddddssd")
-  expect screen.words(22) == "Route: 8 legs. It ends after 3.6s."
-  expect screen.text(3, 68, 80) == "out at 32 :)"
-  expect screen.rows.all(
-    row => row.all(((_, style)) => style.color is :usual and style.background is :usual)
-  )
-
-  var player = Player.at_briefing(:monday, 2)
-  player.press(" dddddssd")
-  colored = player.on_terminal()
-  for row in 0..24 { expect screen.text(row, 0, 80) == colored.text(row, 0, 80) }
 }
