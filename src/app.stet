@@ -299,9 +299,9 @@ pub fn App.watched(self) -> Int? {
 
   maze = @farm.maze
   inside = maze.inside()
-  if @chosen is some(index) and inside.has(index) { return index }
-  inside.min_by(index => {
-    guest = maze.visits[index].guest
+  if @chosen is some(place) and inside.has(place) { return place }
+  inside.min_by(place => {
+    guest = maze.visits[place].guest
     (maze.now > guest.arrival + guest.longest(), guest.arrival + guest.wish)
   })
 }
@@ -323,9 +323,9 @@ spec fn App.due(self, place: Int) -> Int {
 }
 
 pub fn App.watched_walk(self) -> Set<Spot> {
-  index = @watched() else return Set()
-  if @preview is some(ahead) { return ahead.walk(index) }
-  @forecasts.get(index)?.route else panic("everyone inside has a forecast")
+  place = @watched() else return Set()
+  if @preview is some(ahead) { return ahead.walk(place) }
+  @forecasts.get(place)?.walk else panic("everyone inside has a forecast")
 }
 
 pub fn App.watch_next(edit self) {
@@ -340,5 +340,5 @@ pub fn App.watch_next(edit self) {
 
   current = @watched() else return
   inside = @farm.maze.inside()
-  @chosen = inside.first_where(index => index > current) else inside.first()
+  @chosen = inside.first_where(place => place > current) else inside.first()
 }

@@ -33,9 +33,9 @@ test "the rules hold all day, however the mower is driven" {
     expect corn.is_open(farm.mower.at)
     last_touched[farm.mower.at] = now
 
-    for index, visit in farm.maze.visits {
+    for place, visit in farm.maze.visits {
       spot = visit.spot() else continue
-      from = before.maze.visits[index].spot() else corn.gates.entrance
+      from = before.maze.visits[place].spot() else corn.gates.entrance
       expect distance(from, spot) <= 1 and before.maze.corn.is_open(spot)
       expect corn.is_open(spot) and spot != farm.mower.at
       ticks_seen_inside.increment(visit.guest.name)
@@ -107,8 +107,8 @@ test "all day, the farm does just what a plain model does" (seed: u32, day: Day)
 test "a crowd of any habits, close behind each other, walks as the model does" (seed: u32) {
   set_time_limit(120s)
   var rng = random.new(seed)
-  guests = List.filled_by(12, index => book.Guest {
-    name: "Guest {index}",
+  guests = List.filled_by(12, place => book.Guest {
+    name: "Guest {place}",
     habit: habit.Habit.all[rng.below(6)],
     wish: 100 + rng.below(300),
     arrival: 1 + rng.below(100),

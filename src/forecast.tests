@@ -8,12 +8,12 @@ test "a forecast comes true if nothing more is mown" {
 
   var maze = copy farm.maze
   for _ in 0..40 { maze.tick([]) }
-  for index, forecast in forecasts {
-    if maze.visits[index].spot() is some(spot) { expect forecast.route.has(spot) }
+  for place, forecast in forecasts {
+    if maze.visits[place].spot() is some(spot) { expect forecast.walk.has(spot) }
   }
 
   while not maze.is_over() { maze.tick([]) }
-  for index, forecast in forecasts { expect maze.visits[index].entry() == forecast.entry }
+  for place, forecast in forecasts { expect maze.visits[place].entry() == forecast.entry }
 }
 
 expect look_ahead(Farm.new(1, :monday).maze).is_empty()

@@ -1,4 +1,4 @@
-// Places and directions on the farm. Inside the fence, lanes run along the odd rows and columns.
+// Cells and directions on the farm. Inside the fence, lanes run along the odd rows and columns.
 // The cells between them are never cut, so however much is mown, what's left is a maze.
 
 pub const columns = 27

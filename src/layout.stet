@@ -7,7 +7,7 @@ import ./grid { Heading, Spot, columns, rows }
 pub fn first_crossing(gates: Gates) -> Spot { Spot { x: 1, y: gates.entrance.y } }
 pub fn last_crossing(gates: Gates) -> Spot { Spot { x: columns - 2, y: gates.exit.y } }
 
-// Returns a maze with one route between any two crossings. Its far ends grow over first, so it
+// Returns a maze with just one way between any two crossings. Its far ends grow over first, so it
 // shrinks toward the entrance and doesn't break into pieces.
 pub fn cut_maze(edit rng: random.Rng) -> Field {
   gates = Gates {

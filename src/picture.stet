@@ -15,16 +15,16 @@ pub const height = grid.rows
 
 // How a cell looks when it has at least `seconds_left` before the corn closes it. Each stage has
 // its own characters too, for terminals without color. None is a letter, since those are visitors.
-table Stage | seconds_left: Int | glyphs: Str | paint: Paint {
-  bare      | 25                | "  "        | :bare
-  sprouting | 10                | " ."        | :sprouting
-  knee_high | 4                 | ",,"        | :knee_high
-  closing   | 0                 | ";;"        | :closing
+table Growth | seconds_left: Int | glyphs: Str | paint: Paint {
+  bare       | 25                | "  "        | :bare
+  sprouting  | 10                | " ."        | :sprouting
+  knee_high  | 4                 | ",,"        | :knee_high
+  closing    | 0                 | ";;"        | :closing
 }
 
-fn stage_at(corn: Field, spot: Spot) -> Stage {
+fn growth_at(corn: Field, spot: Spot) -> Growth {
   seconds = ticks.seconds(corn.clearance(spot))
-  Stage.all.first_where(stage => seconds >= stage.seconds_left) else panic("the last stage has 0")
+  Growth.all.first_where(growth => seconds >= growth.seconds_left) else panic("the last has 0")
 }
 
 fn put(edit frame: Frame, spot: Spot, glyphs: Str, style: Style) {
@@ -44,8 +44,8 @@ fn draw_field(edit frame: Frame, corn: Field, palette: ColorSupport) {
     } else if not spot.is_lane() {
       put(edit frame, spot, "▓▓", Paint.thicket.style(palette))
     } else if corn.is_open(spot) {
-      stage = stage_at(corn, spot)
-      put(edit frame, spot, stage.glyphs, stage.paint.style(palette))
+      growth = growth_at(corn, spot)
+      put(edit frame, spot, growth.glyphs, growth.paint.style(palette))
     } else {
       put(edit frame, spot, "ΨΨ", stalk_paint(spot).style(palette))
     }
@@ -58,7 +58,7 @@ fn draw_field(edit frame: Frame, corn: Field, palette: ColorSupport) {
 // A dot keeps its cell's background. In a preview, it may be on corn that the mower has yet to cut.
 pub fn dot_style(corn: Field, spot: Spot, palette: ColorSupport) -> Style {
   if not corn.is_open(spot) { return Paint.dot_on_corn.style(palette) }
-  Style { ..stage_at(corn, spot).paint.style(palette), color: :numbered(16) }
+  Style { ..growth_at(corn, spot).paint.style(palette), color: :numbered(16) }
 }
 
 fn fence_glyphs(spot: Spot) -> Str {

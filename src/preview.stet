@@ -78,5 +78,5 @@ pub fn look_ahead(farm: Farm, route: Route) -> Preview? {
 // it.
 pub fn Preview.walk(self, place: Int) -> Set<Spot> {
   after = @forecasts.get(place) else return @walks[place]
-  @walks[place].union(after.route)
+  @walks[place].union(after.walk)
 }

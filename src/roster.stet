@@ -21,10 +21,10 @@ pub fn draw(edit frame: Frame, app: App, palette: ColorSupport) {
 
   maze = app.farm.maze
   spacing = if 3 * maze.visits.size <= picture.height { 3 } else { 2 }
-  for index, visit in maze.visits {
-    (guest, row) = (visit.guest, 1 + index * spacing)
-    if outlook_for(app, index) is some(outlook) {
-      if app.watched() == index { frame.put(0, row, "►", Style { bold: true }) }
+  for place, visit in maze.visits {
+    (guest, row) = (visit.guest, 1 + place * spacing)
+    if outlook_for(app, place) is some(outlook) {
+      if app.watched() == place { frame.put(0, row, "►", Style { bold: true }) }
       if visit.stage is :expected {
         draw_arriving(edit frame, row, guest, maze.now)
       } else {
@@ -54,11 +54,11 @@ pub fn draw(edit frame: Frame, app: App, palette: ColorSupport) {
 }
 
 // Returns none for a guest who has gone or stayed home, or who won't be in before any route ends.
-fn outlook_for(app: App, index: Int) -> Outlook? {
-  if app.farm.maze.visits[index].entry() is not none { return none }
-  ahead = app.preview else return :forecast(try app.forecasts.get(index)?.entry)
-  if ahead.farm.maze.visits[index].entry() is some(entry) { return :out(entry) }
-  :forecast(try ahead.forecasts.get(index)?.entry)
+fn outlook_for(app: App, place: Int) -> Outlook? {
+  if app.farm.maze.visits[place].entry() is not none { return none }
+  ahead = app.preview else return :forecast(try app.forecasts.get(place)?.entry)
+  if ahead.farm.maze.visits[place].entry() is some(entry) { return :out(entry) }
+  :forecast(try ahead.forecasts.get(place)?.entry)
 }
 
 fn wait(guest: Guest, now: Size) -> Text { "in {ticks.seconds_up(guest.arrival - now)}s" }

@@ -26,7 +26,7 @@ test "there's room for a guest who comes in and is delighted during one route" {
   expect frame.text().lines() == [" Bram right wall   0/30s", " in 2s 22.5s delighted *"]
 }
 
-test "the roster shows who's coming and who's inside, and Tab picks whose route is drawn" {
+test "the roster shows who's coming and who's inside, and Tab picks whose walk is dotted" {
   var player = Player.mowing(:monday)
   expect player.shows("s, in 3s") and not player.shows("•")
   player.wait(5s)

@@ -47,22 +47,28 @@ fn play(edit farm: Farm, keys: [Heading]) {
 
 // Rule 4. Two visitors with the same habit and the same view make the same move, whoever they are,
 // whatever the time, and whatever else is on their farms.
-pub proof fn moves_by_habit_and_sight(a: Farm, in_a: Size, b: Farm, in_b: Size, walker: Walker) {
-  require in_a < a.maze.visits.size and in_b < b.maze.visits.size
-  require a.maze.visits[in_a].stage == :inside(walker)
-    and b.maze.visits[in_b].stage == :inside(walker)
-  require a.maze.visits[in_a].guest.habit == b.maze.visits[in_b].guest.habit
-  require is_due_to_step(a, in_a) == is_due_to_step(b, in_b)
+pub proof fn moves_by_habit_and_sight(
+  a: Farm,
+  place_in_a: Size,
+  b: Farm,
+  place_in_b: Size,
+  walker: Walker,
+) {
+  require place_in_a < a.maze.visits.size and place_in_b < b.maze.visits.size
+  require a.maze.visits[place_in_a].stage == :inside(walker)
+    and b.maze.visits[place_in_b].stage == :inside(walker)
+  require a.maze.visits[place_in_a].guest.habit == b.maze.visits[place_in_b].guest.habit
+  require is_due_to_step(a, place_in_a) == is_due_to_step(b, place_in_b)
   require sight.look_alike(walker.at, scene(a), scene(b))
   claim if ticked(a) returns a_later and ticked(b) returns b_later {
-    have_moved_alike(a_later.maze.visits[in_a], b_later.maze.visits[in_b])
+    have_moved_alike(a_later.maze.visits[place_in_a], b_later.maze.visits[place_in_b])
   }
 
   // They see the same ways, and so choose the same one. It's the exit for both or for neither.
   (one, other) = (scene(a), scene(b))
   sight.same_ways(walker.at, walker.facing, one, other)
   ways = sight.look_around(one.corn, walker.at, walker.facing, one.people, one.machinery)
-  if a.maze.visits[in_a].guest.habit.choose(ways) is some(turn)
+  if a.maze.visits[place_in_a].guest.habit.choose(ways) is some(turn)
       and walker.at.next(walker.facing.after(turn)) is some(to) {
     prove sight.can_see(one.corn, one.machinery, walker.at, walker.facing.after(turn), to)
     prove (to == one.corn.gates.exit) == (to == other.corn.gates.exit)

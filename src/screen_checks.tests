@@ -15,19 +15,19 @@ pub fn expect_true_heading(screen: Screen, plain: Model, day: Day, seed: Int) {
 
 pub fn expect_true_map(screen: Screen, plain: Model, watched: Int?) {
   moments = plain.drive()
-  route = watched.map(place => plain.footsteps(place)) else Set()
+  walk = watched.map(place => plain.footsteps(place)) else Set()
   covered = plain.people.filter_map(person => person.at) + [plain.mower.at, plain.mower.behind()]
   for y in 1..18 {
     for x in 1..26 {
       cell = Cell { x, y }
-      expect screen.glyphs(x, y) == expected_cell(plain, moments, cell, route)
+      expect screen.glyphs(x, y) == expected_cell(plain, moments, cell, walk)
       if not covered.has(cell) and expected_marks(plain, moments, cell).0 is none {
         expect screen.styles(x, y)[0].background == ground_color(plain.ticks_left(cell))
       }
     }
   }
 
-  expect screen.glyphs(0, plain.entrance.y) == expected_cell(plain, moments, plain.entrance, route)
+  expect screen.glyphs(0, plain.entrance.y) == expected_cell(plain, moments, plain.entrance, walk)
   expect screen.text(plain.exit.y + 1, 52, 55) == "OUT"
 
   // Where people share a cell, the last to come in is drawn.

@@ -47,12 +47,12 @@ pub table ground_color(ticks_left: Int) -> Color {
   else      => :numbered(180)
 }
 
-fn expected_glyphs(plain: Model, cell: Cell, route: Set<Cell>) -> Text {
+fn expected_glyphs(plain: Model, cell: Cell, walk: Set<Cell>) -> Text {
   if cell.x % 2 == 0 and cell.y % 2 == 0 { return "▓▓" }
 
   // Nothing but a preview is ever drawn over standing corn.
   if plain.ticks_left(cell) == 0 and cell != plain.entrance {
-    return if route.has(cell) and not plain.legs.is_empty() { "•Ψ" } else { corn_glyphs(0) }
+    return if walk.has(cell) and not plain.legs.is_empty() { "•Ψ" } else { corn_glyphs(0) }
   }
 
   if plain.people.last_where(person => person.at == cell) is some(person) {
@@ -64,7 +64,7 @@ fn expected_glyphs(plain: Model, cell: Cell, route: Set<Cell>) -> Text {
     "░░"
   } else if cell == plain.entrance {
     "IN"
-  } else if route.has(cell) {
+  } else if walk.has(cell) {
     "• "
   } else {
     corn_glyphs(plain.ticks_left(cell))
@@ -103,9 +103,9 @@ pub fn expected_marks(plain: Model, moments: [Model], cell: Cell) -> (Text?, Tex
   (letters.first(), arrow(entering.mower.facing.x, entering.mower.facing.y))
 }
 
-// `route` is the watched visitor's walk.
-pub fn expected_cell(plain: Model, moments: [Model], cell: Cell, route: Set<Cell>) -> Text {
-  beneath = expected_glyphs(plain, cell, route).char_list()
+// `walk` is the watched visitor's walk.
+pub fn expected_cell(plain: Model, moments: [Model], cell: Cell, walk: Set<Cell>) -> Text {
+  beneath = expected_glyphs(plain, cell, walk).char_list()
   (left, right) = expected_marks(plain, moments, cell)
   var halves: List<Text?> = [left, right]
 

@@ -31,11 +31,11 @@ pub fn Day.habits(self) -> List<Habit> { Day.all[..=Int(self)].map(day => day.ne
 
 pub fn Day.guest_list(self, edit rng: random.Rng) -> List<Guest> {
   habits = @habits()
-  List.filled_by(@guests, index => Guest {
-    name: names[index],
-    habit: habits[index % habits.size],
+  List.filled_by(@guests, place => Guest {
+    name: names[place],
+    habit: habits[place % habits.size],
     wish: wish_seconds[rng.below(wish_seconds.size)] * ticks.per_second,
-    arrival: (first_arrival_seconds + index * @gap) * ticks.per_second,
+    arrival: (first_arrival_seconds + place * @gap) * ticks.per_second,
   })
 }
 
