@@ -205,6 +205,27 @@ pub fn App.pause(edit self) {
   if @phase is :briefing | :mowing { @phase = :paused }
 }
 
+// Starts the mower, after the briefing or a pause.
+pub fn App.resume(edit self) {
+  // Play picks up just where it was left.
+  claim if old @phase is :closed {
+    identical(self, old self)
+  } else {
+    identical(self, App {
+      ..old self,
+      phase: :mowing,
+      notice: none,
+      farm: @farm,
+      preview: @preview,
+    }) and identical(@farm, if @route.is_empty() { old @farm } else { (old @farm).without_turns() })
+  }
+
+  if @phase is :closed { return }
+  (@phase, @notice) = (:mowing, none)
+  if not @route.is_empty() { @farm.forget_turns() }
+  @preview = preview.look_ahead(@farm, @route)
+}
+
 // Pauses, and asks whether the player really means to quit.
 pub fn App.ask_to_quit(edit self) {
   claim identical(self, App { ..old self, phase: @phase, is_asking_to_quit: @phase is :paused })
@@ -239,8 +260,8 @@ pub fn App.end_lost_day(edit self) {
   (@phase, @route, @preview, @notice) = (:closed, Route.new(), none, none)
 }
 
-// Leaves the page that's showing.
-pub fn App.carry_on(edit self) {
+// Closes the exit book, and opens the briefing for whichever day comes next.
+pub fn App.leave_book(edit self) {
   // The player goes on just when the day has ended with its quota delighted.
   claim if old @phase is :closed
       and count_within_wish((old @farm).maze.book()) >= (old @day).quota {
@@ -250,30 +271,15 @@ pub fn App.carry_on(edit self) {
     @day == old @day and @seed == old @seed
   }
 
-  // After the book, a day starts afresh. Otherwise, play picks up just where it was left.
-  claim if old @phase is :closed {
-    @is_at_dawn()
-  } else {
-    identical(self, App {
-      ..old self,
-      phase: :mowing,
-      notice: none,
-      farm: @farm,
-      preview: @preview,
-    }) and identical(@farm, if @route.is_empty() { old @farm } else { (old @farm).without_turns() })
-  }
+  claim if old @phase is :closed { @is_at_dawn() } else { identical(self, old self) }
 
-  match @phase {
-    :briefing | :mowing | :paused => {
-      (@phase, @notice) = (:mowing, none)
-      if not @route.is_empty() { @farm.forget_turns() }
-      @preview = preview.look_ahead(@farm, @route)
-    }
-    :closed if not @is_won() => @restart_day()
-    :closed => self = match @day.next() {
-      some(next) => App { ..App.new(@seed, next), earlier_stars: @stars() }
-      none => App.new(@seed +% 1, :monday)
-    }
+  if @phase is not :closed { return }
+  if not @is_won() {
+    @restart_day()
+  } else if @day.next() is some(next) {
+    self = App { ..App.new(@seed, next), earlier_stars: @stars() }
+  } else {
+    self = App.new(@seed +% 1, :monday)
   }
 }
 

@@ -3,7 +3,7 @@ import ./autopilot
 import ./week
 
 fn App.leave_alone(edit self) {
-  @carry_on()
+  @resume()
   while @phase is :mowing { @tick() }
 }
 
@@ -31,7 +31,7 @@ test "a day that's won leads to the next, and keeps its stars through a restart"
   autopilot.play_day(edit app)
   stars = app.stars()
   expect app.is_won() and stars >= 2
-  app.carry_on()
+  app.leave_book()
   expect app.day == :tuesday and app.phase == :briefing and app.stars() == stars
 
   autopilot.play_day(edit app)
@@ -45,7 +45,7 @@ test "after Saturday is won, a new week begins" {
   var app = App.new(1, :saturday)
   autopilot.play_day(edit app)
   expect app.is_won()
-  app.carry_on()
+  app.leave_book()
   expect app == App.new(2, :monday)
 }
 
@@ -53,6 +53,6 @@ test "a day that's one guest short is played again, and only its own stars are d
   var app = App { ..App.new(1, :monday), earlier_stars: 7 }
   app.leave_alone()
   expect week.delighted_count(app.farm.maze.book()) == 1 and app.stars() > 7
-  app.carry_on()
+  app.leave_book()
   expect app == App { ..App.new(1, :monday), earlier_stars: 7 }
 }

@@ -16,7 +16,7 @@ type Autopilot { rng: random.Rng, errand: List<Spot> = [] }
 // Starts the mower, and steers it until the exit book opens.
 pub fn play_day(edit app: App) {
   var pilot = Autopilot { rng: random.new(0) }
-  app.carry_on()
+  app.resume()
   while app.phase is :mowing {
     if pilot.next_key(app.farm) is some(heading) { app.steer(heading) }
     app.tick()

@@ -36,7 +36,7 @@ pub fn Game.draw(edit self, headings: [Heading]) {
 }
 
 pub fn Game.resume(edit self) {
-  @player.app.carry_on()
+  @player.app.resume()
   @plain.resume()
 }
 

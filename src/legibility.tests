@@ -39,7 +39,7 @@ fn tour(day: Day, seed: FewSeeds) -> List<Player> {
     player.app.pause()
     for _ in 0..=rng.below(40) { player.app.add_leg(Heading.all[rng.below(4)]) }
     if is_stop { stops.push(player) }
-    player.app.carry_on()
+    player.app.resume()
     while player.app.phase is :mowing and player.app.preview is not none { player.app.tick() }
   }
 

@@ -51,7 +51,7 @@ test "the week after the last seed's can be played again with --seed" {
   run_as_written()
   var app = App.new(4_294_967_295, :saturday)
   autopilot.play_day(edit app)
-  app.carry_on()
+  app.leave_book()
   expect app.day == :monday and app.seed == 0
 
   Env.arguments = ["--seed", "{app.seed}"]

@@ -101,7 +101,7 @@ pub fn preview_comes_true(take app: App) -> ProofOnly<Bool> {
 
   shown = copy app.preview else return proof_only(app.route.is_empty())
   proof preview.turns_are_ignored(app.farm, app.route)
-  app.carry_on()
+  app.resume()
   while app.phase is :mowing {
     invariant app.is_bound_for(shown) or app.has_ended_as(shown)
 
@@ -123,7 +123,7 @@ pub fn rubbing_out_changes_nothing(take app: App, keys: [Heading?]) -> Bool {
   }
 
   if not app.route.is_empty() { app.clear_route() }
-  app.carry_on()
+  app.resume()
   app.farm == before and app.route.is_empty()
 }
 
@@ -159,7 +159,7 @@ pub fn lost_day_is_never_won(take app: App, events: [Event]) -> Bool {
       :pause => app.pause()
       :ask_to_quit => app.ask_to_quit()
       :stop_asking => app.stop_asking()
-      :resume => if app.phase is :paused { app.carry_on() }
+      :resume => app.resume()
       :end_day => app.end_lost_day()
     }
   }

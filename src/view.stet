@@ -125,7 +125,7 @@ fn controls(edit app: App) {
     :briefing => dialog(app.day.title, margin: 0, () => {
       briefing.page(app.day)
       if ui.is_pressed(:char(' '), help: "pause and plan") { app.pause() }
-      page_keys(edit app, "start the mower")
+      if ui.is_pressed(:enter, help: "start the mower") { app.resume() }
     })
     :paused => {
       if handle_pause_key(edit app) { app.stop_asking() }
@@ -136,7 +136,8 @@ fn controls(edit app: App) {
     }
     :closed => dialog("{app.day.title}'s exit book", margin: 1, () => {
       exit_book.page(app)
-      page_keys(edit app, if app.is_won() { "go on" } else { "try again" })
+      help = if app.is_won() { "go on" } else { "try again" }
+      if ui.is_pressed(:enter, help: help) { app.leave_book() }
     })
   }
 }
@@ -150,7 +151,7 @@ fn handle_pause_key(edit app: App) -> Bool {
   } else if is_letter_pressed('c') {
     app.clear_route()
   } else if ui.is_pressed(:char(' ')) or ui.is_pressed(:enter) {
-    app.carry_on()
+    app.resume()
   } else if ui.is_pressed(:tab) {
     app.watch_next()
   } else if is_letter_pressed('e') {
@@ -164,19 +165,18 @@ fn handle_pause_key(edit app: App) -> Bool {
   true
 }
 
+// Shows a page over the farm. Its last line lists the keys that `children` takes, and then q.
 fn dialog(title: Str, margin: Size, children: fn()) {
   ui.dialog(
     title,
     title,
     width: :fixed(width),
-    () => ui.column(gap: 1, padding: (2, margin), children),
+    () => ui.column(gap: 1, padding: (2, margin), () => {
+      children()
+      if is_letter_pressed('q', help: "quit") { ui.quit() }
+      ui.key_help()
+    }),
   )
-}
-
-fn page_keys(edit app: App, enter_help: Str) {
-  if ui.is_pressed(:enter, help: enter_help) { app.carry_on() }
-  if is_letter_pressed('q', help: "quit") { ui.quit() }
-  ui.key_help()
 }
 
 table steering_keys(heading: Heading) -> (Key, [Char; 2]) {
