@@ -2,8 +2,7 @@
 import extra/term_ui as ui
 import extra/tui { Run, Style }
 import ./book { Verdict }
-import ./picture { verdict_style }
-import ./roster { face }
+import ./paint { face, verdict_style }
 import ./week { Day }
 
 // On Saturday, this takes every row but the heading's and the last.

@@ -3,12 +3,9 @@ import extra/term_ui as ui
 import extra/tui { Run, Style }
 import ./app { App }
 import ./book { Entry }
-import ./picture { verdict_style }
-import ./roster { stars }
+import ./paint { faint, verdict_style, verdict_with_stars }
 import ./ticks
 import ./week
-
-const faint = Style { dim: true }
 
 // The whole of the day's book, and what comes of it.
 pub fn page(app: App) {
@@ -51,10 +48,7 @@ fn book_line(entry: Entry) {
   ui.styled_text(
     runs: [
       Run { text: "{guest.name.pad_end(4)} {times}  " },
-      Run {
-        text: "{entry.verdict().name.pad_end(9)} {stars(entry).pad_end(3)}",
-        style: verdict_style(entry.verdict()),
-      },
+      Run { text: verdict_with_stars(entry).pad_end(13), style: verdict_style(entry.verdict()) },
       Run { text: "  \"{remark(entry)}\"", style: Style { italic: true } },
     ],
     wraps: false,

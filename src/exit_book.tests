@@ -10,6 +10,7 @@ import ./player { Player, right, up }
 import ./screen_checks { expect_true_heading, expect_true_list }
 import ./screen_model { signers }
 import ./week { Day }
+import ./roster
 
 const bram = book.Guest { name: "Bram", habit: :chaser, wish: 400, arrival: 1 }
 

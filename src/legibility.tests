@@ -11,7 +11,7 @@ import ./display { Monitor, Screen, monitors }
 import ./farm { Farm }
 import ./grid { Heading }
 import ./main { screen_after }
-import ./picture
+import ./paint
 import ./player { Player, right, up }
 import ./week { Day }
 
@@ -105,7 +105,7 @@ test "in 256 colors or 16, nothing is hidden, and lanes, corn and routes differ"
 fn verdict_colors(palette: colors.ColorSupport) -> List<tui.Color> {
   Verdict.all.map(verdict => {
     var frame = tui.Frame.new((1, 1))
-    frame.put(0, 0, "x", picture.verdict_style(verdict))
+    frame.put(0, 0, "x", paint.verdict_style(verdict))
     display.shown(frame, palette).style(0, 0).color
   })
 }

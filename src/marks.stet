@@ -6,8 +6,8 @@ import ./app { App }
 import ./book { Verdict }
 import ./farm { Farm }
 import ./grid { Heading, Spot }
-import ./paint { Paint }
-import ./picture { verdict_style }
+import ./paint { Paint, verdict_style }
+import ./picture
 
 // `letter` is for a visitor who'll be on the cell, and `filler` is for a half that has no mark but
 // mustn't show what the picture has there.

@@ -1,7 +1,6 @@
 // Draws the farm from above, as it is now. A cell is two characters wide, so that it looks square.
 import colors { ColorSupport }
-import extra/tui { Color, Frame, Style }
-import ./book { Guest, Verdict }
+import extra/tui { Frame, Style }
 import ./farm { Farm }
 import ./field { Field }
 import ./grid { Heading, Spot }
@@ -55,10 +54,10 @@ fn draw_field(edit frame: Frame, corn: Field, palette: ColorSupport) {
   put(edit frame, corn.gates.exit, "OUT", Paint.gate.style(palette))
 }
 
-// A dot keeps its cell's background. In a preview, it may be on corn that the mower has yet to cut.
+// In a preview, a dot may be on corn that the mower has yet to cut.
 pub fn dot_style(corn: Field, spot: Spot, palette: ColorSupport) -> Style {
   if not corn.is_open(spot) { return Paint.dot_on_corn.style(palette) }
-  Style { ..growth_at(corn, spot).paint.style(palette), color: :numbered(16) }
+  growth_at(corn, spot).paint.dot_style(palette)
 }
 
 fn fence_glyphs(spot: Spot) -> Str {
@@ -99,27 +98,6 @@ fn draw_mower(edit frame: Frame, farm: Farm, palette: ColorSupport) {
   put(edit frame, farm.mower.at, mower_glyphs(farm.mower.heading), Paint.mower.style(palette))
 }
 
-// These are light enough to read on black even when the exit book dims the list behind it. In 16
-// colors, the nearest are bright cyan, yellow and magenta.
-table verdict_color(verdict: Verdict) -> Color {
-  :bored     => :numbered(81)
-  :delighted => :numbered(226)
-  :stranded  => :numbered(212)
-}
-
-// The colors are too light for a white terminal, so they bring their own black background.
-pub fn verdict_style(verdict: Verdict) -> Style {
-  Style { color: verdict_color(verdict), background: :numbered(16) }
-}
-
-// A visitor wears the color of what they'd write in the book if they got out now.
-pub fn visitor_style(guest: Guest, ticks_inside: Size, palette: ColorSupport) -> Style {
-  background = verdict_color(guest.verdict(ticks_inside))
-
-  // Many 16-color terminals show bold black as gray.
-  Style { color: :numbered(16), background, bold: palette is not :ansi16 }
-}
-
 fn draw_visitor(edit frame: Frame, visit: Visit, maze: Maze, palette: ColorSupport) {
   :inside(walker) = visit.stage else return
   initial = visit.guest.name[..1]
@@ -131,6 +109,6 @@ fn draw_visitor(edit frame: Frame, visit: Visit, maze: Maze, palette: ColorSuppo
     :west => "<{initial}"
   }
 
-  style = visitor_style(visit.guest, maze.now - visit.guest.arrival, palette)
+  style = paint.visitor_style(visit.guest, maze.now - visit.guest.arrival, palette)
   put(edit frame, walker.at, glyphs, style)
 }

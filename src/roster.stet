@@ -2,13 +2,13 @@
 import colors { ColorSupport }
 import extra/tui { Frame, Style }
 import ./app { App }
-import ./book { Entry, Guest, Verdict }
-import ./picture { verdict_style }
+import ./book { Entry, Guest }
+import ./paint { face, faint, verdict_style, verdict_with_stars }
+import ./picture
 import ./ticks
 
 pub const width = 24
 const bar_width = 9
-const faint = Style { dim: true }
 
 // What the list expects of a guest: a forecast, or the line that they'll have in the book by the
 // end of the route.
@@ -42,8 +42,7 @@ pub fn draw(edit frame: Frame, app: App, palette: ColorSupport) {
     } else {
       draw_outside(edit frame, row, guest)
       if visit.entry() is some(entry) {
-        label = "{entry.verdict().name} {stars(entry)}"
-        frame.put(1, row + 1, label.trim(), verdict_style(entry.verdict()))
+        frame.put(1, row + 1, verdict_with_stars(entry), verdict_style(entry.verdict()))
       } else if visit.stage is :stayed_home {
         frame.put(1, row + 1, "stayed home", faint)
       } else {
@@ -81,7 +80,7 @@ fn draw_inside(
   has_bar: Bool,
   palette: ColorSupport,
 ) {
-  frame.put(1, row, guest.name.pad_end(4), picture.visitor_style(guest, ticks_inside, palette))
+  frame.put(1, row, guest.name.pad_end(4), paint.visitor_style(guest, ticks_inside, palette))
   frame.put(6, row, guest.habit.title, Style {})
   put_at_end(edit frame, row, clock(guest, ticks_inside), Style { bold: true })
   if has_bar { draw_bar(edit frame, row + 1, guest, ticks_inside) }
@@ -95,11 +94,10 @@ fn draw_outlook(edit frame: Frame, row: Int, outlook: Outlook) {
   (entry, label) = match outlook {
     :forecast(entry) if entry.was_fetched => (entry, "no way out {face(entry.verdict())}")
     :forecast(entry) => (entry, "out at {ticks.seconds(entry.ticks)} {face(entry.verdict())}")
-    :out(entry) =>
-      (entry, "{ticks.exact_seconds(entry.ticks)}s {entry.verdict().name} {stars(entry)}")
+    :out(entry) => (entry, "{ticks.exact_seconds(entry.ticks)}s {verdict_with_stars(entry)}")
   }
 
-  put_at_end(edit frame, row, label.trim(), verdict_style(entry.verdict()))
+  put_at_end(edit frame, row, label, verdict_style(entry.verdict()))
 }
 
 fn put_at_end(edit frame: Frame, row: Int, text: Str, style: Style) {
@@ -115,12 +113,3 @@ fn draw_bar(edit frame: Frame, row: Int, guest: Guest, ticks_inside: Size) {
     frame.put(1 + cell, row, glyph, verdict_style(verdict))
   }
 }
-
-// A forecast has no room for its verdict's name. The briefing explains these.
-pub table face(verdict: Verdict) -> Str {
-  :bored     => ":|"
-  :delighted => ":)"
-  :stranded  => ":("
-}
-
-pub fn stars(entry: Entry) -> Text { "*".repeat(entry.stars()) }

@@ -7,6 +7,7 @@ import ./briefing
 import ./exit_book
 import ./grid { Heading }
 import ./marks
+import ./paint { faint }
 import ./picture
 import ./roster
 import ./route
@@ -41,7 +42,7 @@ fn farm_screen(app: App, palette: ColorSupport) {
     ui.label("Delighted {delighted}/{app.day.quota}")
     ui.label("Stars {app.stars()}")
     ui.spacer()
-    ui.label("seed {app.seed}", style: Style { dim: true })
+    ui.label("seed {app.seed}", style: faint)
   })
 
   ui.row(height: :fixed(picture.height), gap: 1, () => {
@@ -108,7 +109,7 @@ fn help_line(app: App) {
     ui.label(help.pad_end(width), style: Style { reverse: true })
   } else {
     help = " Arrows, WASD or HJKL steer   Tab watch another   Space pause and plan   q quit"
-    ui.label(help, style: Style { dim: true })
+    ui.label(help, style: faint)
   }
 }
 
