@@ -14,76 +14,83 @@ const bar_width = 9
 // end of the route.
 type Outlook = forecast(Entry) | out(Entry)
 
+// Each of these has its own layout. A guest who's `arriving` will come in during the route.
+type Standing = waiting | arriving(Outlook) | inside(Outlook) | gone(Entry) | stayed_home
+
 pub fn draw(edit frame: Frame, app: App, palette: ColorSupport) {
   if app.preview is not none {
     frame.put(1, 0, "PREVIEW: at route's end", Style { bold: true, reverse: true })
   }
 
-  maze = app.farm.maze
-  spacing = if 3 * maze.visits.size <= picture.height { 3 } else { 2 }
-  for place, visit in maze.visits {
+  (visits, now) = (app.farm.maze.visits, app.farm.maze.now)
+  spacing = if 3 * visits.size <= picture.height { 3 } else { 2 }
+  watched = app.watched()
+  for place, visit in visits {
     (guest, row) = (visit.guest, 1 + place * spacing)
-    if outlook_for(app, place) is some(outlook) {
-      if app.watched() == place { frame.put(0, row, "►", Style { bold: true }) }
-      if visit.stage is :expected {
-        draw_arriving(edit frame, row, guest, maze.now)
-      } else {
-        draw_inside(
-          edit frame,
-          row,
-          guest,
-          maze.now - guest.arrival,
-          has_bar: outlook is :forecast(_),
-          palette: palette,
-        )
-      }
-
-      draw_outlook(edit frame, row + 1, outlook)
-    } else {
-      draw_outside(edit frame, row, guest)
-      if visit.entry() is some(entry) {
-        frame.put(1, row + 1, verdict_with_stars(entry), verdict_style(entry.verdict()))
-      } else if visit.stage is :stayed_home {
-        frame.put(1, row + 1, "stayed home", faint)
-      } else {
-        frame.put(1, row + 1, "wants {ticks.seconds(guest.wish)}s, {wait(guest, maze.now)}", faint)
-      }
+    if watched == place { frame.put(0, row, "►", Style { bold: true }) }
+    match standing_of(app, place) {
+      :waiting => draw_outside(edit frame, row, guest, wish_and_wait(guest, now), faint)
+      :arriving(outlook) => draw_arriving(edit frame, row, guest, now, outlook)
+      :inside(outlook) => draw_inside(edit frame, row, guest, now, outlook, palette)
+      :gone(entry) => draw_gone(edit frame, row, entry)
+      :stayed_home => draw_outside(edit frame, row, guest, "stayed home", faint)
     }
   }
 }
 
-// Returns none for a guest who has gone or stayed home, or who won't be in before any route ends.
+fn standing_of(app: App, place: Int) -> Standing {
+  visit = app.farm.maze.visits[place]
+  if visit.entry() is some(entry) { return :gone(entry) }
+  if visit.stage is :stayed_home { return :stayed_home }
+  outlook = outlook_for(app, place) else return :waiting
+  if visit.stage is :expected { :arriving(outlook) } else { :inside(outlook) }
+}
+
+// Returns none for a guest who isn't in yet, and won't be before any route ends.
 fn outlook_for(app: App, place: Int) -> Outlook? {
-  if app.farm.maze.visits[place].entry() is not none { return none }
   ahead = app.preview else return :forecast(try app.forecasts.get(place)?.entry)
   if ahead.farm.maze.visits[place].entry() is some(entry) { return :out(entry) }
   :forecast(try ahead.forecasts.get(place)?.entry)
 }
 
-fn wait(guest: Guest, now: Size) -> Text { "in {ticks.seconds_up(guest.arrival - now)}s" }
-
-fn draw_outside(edit frame: Frame, row: Int, guest: Guest) {
+fn draw_outside(edit frame: Frame, row: Int, guest: Guest, note: Str, note_style: Style) {
   frame.put(1, row, "{guest.name.pad_end(4)} {guest.habit.title}", faint)
+  frame.put(1, row + 1, note, note_style)
 }
 
-fn draw_arriving(edit frame: Frame, row: Int, guest: Guest, now: Size) {
-  draw_outside(edit frame, row, guest)
+fn draw_arriving(edit frame: Frame, row: Int, guest: Guest, now: Size, outlook: Outlook) {
+  draw_outside(edit frame, row, guest, wait(guest, now), faint)
   put_at_end(edit frame, row, clock(guest, 0), faint)
-  frame.put(1, row + 1, wait(guest, now), faint)
+  draw_outlook(edit frame, row + 1, outlook)
 }
 
 fn draw_inside(
   edit frame: Frame,
   row: Int,
   guest: Guest,
-  ticks_inside: Size,
-  has_bar: Bool,
+  now: Size,
+  outlook: Outlook,
   palette: ColorSupport,
 ) {
+  ticks_inside: Size = now - guest.arrival
   frame.put(1, row, guest.name.pad_end(4), paint.visitor_style(guest, ticks_inside, palette))
   frame.put(6, row, guest.habit.title, Style {})
   put_at_end(edit frame, row, clock(guest, ticks_inside), Style { bold: true })
-  if has_bar { draw_bar(edit frame, row + 1, guest, ticks_inside) }
+
+  // A line from the book needs the bar's room.
+  if outlook is :forecast(_) { draw_bar(edit frame, row + 1, guest, ticks_inside) }
+  draw_outlook(edit frame, row + 1, outlook)
+}
+
+fn draw_gone(edit frame: Frame, row: Int, entry: Entry) {
+  style = verdict_style(entry.verdict())
+  draw_outside(edit frame, row, entry.guest, verdict_with_stars(entry), style)
+}
+
+fn wait(guest: Guest, now: Size) -> Text { "in {ticks.seconds_up(guest.arrival - now)}s" }
+
+fn wish_and_wait(guest: Guest, now: Size) -> Text {
+  "wants {ticks.seconds(guest.wish)}s, {wait(guest, now)}"
 }
 
 fn clock(guest: Guest, ticks_inside: Size) -> Text {

@@ -21,8 +21,7 @@ test "two forecasts in the same second are told apart without color" {
 test "there's room for a guest who comes in and is delighted during one route" {
   guest = book.Guest { name: "Bram", habit: :right_wall, wish: 300, arrival: 18 }
   var frame = Frame.new((width, 2))
-  draw_arriving(edit frame, 0, guest, 0)
-  draw_outlook(edit frame, 1, :out(Entry { guest, ticks: 225 }))
+  draw_arriving(edit frame, 0, guest, 0, :out(Entry { guest, ticks: 225 }))
   expect frame.text().lines() == [" Bram right wall   0/30s", " in 2s 22.5s delighted *"]
 }
 
