@@ -90,11 +90,7 @@ pub fn App.steer(edit self, heading: Heading) {
 
 // Whether nothing differs but the route, and what's said about it.
 spec fn App.is_redrawn(self, before: App) -> Bool {
-  identical(@farm, before.farm)
-    and identical(@forecasts, before.forecasts)
-    and (@seed, @day, @phase) == (before.seed, before.day, before.phase)
-    and (@chosen, @earlier_stars) == (before.chosen, before.earlier_stars)
-    and (@is_asking_to_quit, @unseen_visits) == (before.is_asking_to_quit, before.unseen_visits)
+  identical(self, App { ..before, route: @route, preview: @preview, notice: @notice })
 }
 
 pub fn App.add_leg(edit self, heading: Heading) {

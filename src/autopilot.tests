@@ -4,7 +4,6 @@ import ./app { App }
 import ./farm { Farm }
 import ./forecast
 import ./grid { Heading, Spot }
-import ./layout
 
 const ticks_between_plans = 30
 const ideas_per_plan = 4
@@ -40,8 +39,9 @@ fn Autopilot.dream_up(edit self, farm: Farm) -> List<Spot> {
     errand[0] = Spot { x: person.x | 1, y: person.y | 1 }
   }
 
+  // This is the crossing just inside the exit.
   if @rng.chance(0.6) {
-    errand[1 + @rng.below(2)] = layout.last_crossing(farm.maze.corn.gates)
+    errand[1 + @rng.below(2)] = Spot { x: grid.columns - 2, y: farm.maze.corn.gates.exit.y }
   }
 
   errand

@@ -35,9 +35,18 @@ pub fn Farm.steer(edit self, heading: Heading) {
 
 pub fn Farm.forget_turns(edit self) { @mower.forget_turns() }
 
-// Claims use this, since they can't make a call that edits.
+// Claims use these two, since they can't make a call that edits.
 pub fn Farm.without_turns(take self) -> Farm {
   @forget_turns()
+  self
+}
+
+pub fn Farm.ticked(take self) -> Farm {
+  proved require not @maze.is_over()
+  claim never panics
+  claim terminates
+
+  @tick()
   self
 }
 

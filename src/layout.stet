@@ -3,9 +3,8 @@ import random
 import ./field { Field, Gates, mown_ticks }
 import ./grid { Heading, Spot, columns, rows }
 
-// The crossings just inside the two gates.
-pub fn first_crossing(gates: Gates) -> Spot { Spot { x: 1, y: gates.entrance.y } }
-pub fn last_crossing(gates: Gates) -> Spot { Spot { x: columns - 2, y: gates.exit.y } }
+// The crossing just inside the entrance.
+fn first_crossing(gates: Gates) -> Spot { Spot { x: 1, y: gates.entrance.y } }
 
 // Returns a maze with just one way between any two crossings. Its far ends grow over first, so it
 // shrinks toward the entrance and doesn't break into pieces.

@@ -90,7 +90,7 @@ pub fn Route.follow(edit self, edit farm: Farm) -> Ending? {
   claim farm.maze.home_count() == (old farm.maze).home_count()
 
   // The visitors move, and the mower keeps its pace, just as they would with no route.
-  claim identical(farm.maze.visits, ticked(old farm).maze.visits)
+  claim identical(farm.maze.visits, (old farm).ticked().maze.visits)
   claim (farm.mower.at != old farm.mower.at) == (old farm.mower.ticks_to_move == 1)
 
   // When it moves, it takes the next step, unless someone is there.
@@ -125,15 +125,6 @@ pub fn Route.follow(edit self, edit farm: Farm) -> Ending? {
   }
 
   if farm.maze.is_over() { :closed } else if @is_empty() { :arrived } else { none }
-}
-
-fn ticked(take farm: Farm) -> Farm {
-  proved require not farm.maze.is_over()
-  claim never panics
-  claim terminates
-
-  farm.tick()
-  farm
 }
 
 // Whether this visitor is on the cell, and nobody who's later in the day's list is.

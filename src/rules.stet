@@ -60,7 +60,7 @@ pub proof fn moves_by_habit_and_sight(
   require a.maze.visits[place_in_a].guest.habit == b.maze.visits[place_in_b].guest.habit
   require is_due_to_step(a, place_in_a) == is_due_to_step(b, place_in_b)
   require sight.look_alike(walker.at, scene(a), scene(b))
-  claim if ticked(a) returns a_later and ticked(b) returns b_later {
+  claim if a.ticked() returns a_later and b.ticked() returns b_later {
     have_moved_alike(a_later.maze.visits[place_in_a], b_later.maze.visits[place_in_b])
   }
 
@@ -80,7 +80,7 @@ pub proof fn moves_by_habit_and_sight(
 pub proof fn exit_lets_people_out(farm: Farm, place: Size, walker: Walker, heading: Heading) {
   require place < farm.maze.visits.size and farm.maze.visits[place].stage == :inside(walker)
   require walker.at.next(heading) == farm.maze.corn.gates.exit and is_due_to_step(farm, place)
-  claim if ticked(farm) returns later { later.maze.visits[place].stage is :gone(_, false) }
+  claim if farm.ticked() returns later { later.maze.visits[place].stage is :gone(_, false) }
 
   // They can see it, and it's the only way that shows it.
   now = scene(farm)
@@ -166,11 +166,6 @@ pub fn lost_day_is_never_won(take app: App, events: [Event]) -> Bool {
 
   prove app.farm.maze.missed_count() == app.farm.maze.count_past_delight()
   not app.is_won()
-}
-
-fn ticked(take farm: Farm) -> Farm {
-  farm.tick()
-  farm
 }
 
 fn scene(farm: Farm) -> Scene {
