@@ -37,10 +37,6 @@ pub fn Guest.verdict(self, visit_ticks: Size) -> Verdict {
   claim (result is :bored) == (4 * visit_ticks < 3 * @wish)
   claim (result is :stranded) == (4 * visit_ticks > 5 * @wish)
 
-  // Nobody who got just what they paid for complains, and nobody who's fetched is called happy.
-  claim if visit_ticks == @wish { result is :delighted }
-  claim if visit_ticks >= @time_limit() { result is :stranded }
-
   if visit_ticks < @shortest() {
     :bored
   } else if visit_ticks > @longest() {

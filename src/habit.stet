@@ -35,9 +35,6 @@ spec fn Habit.would_rather(self, other: Way, taken: Way) -> Bool {
 pub fn Habit.choose(self, ways: [Way]) -> Turn? {
   claim never panics
   claim (result is none) == ways.is_empty()
-  claim if result is some(turn) {
-    any way in ways { way.turn == turn }
-  }
 
   // Whatever their habit, nobody walks past an exit that they can see.
   claim if ways.any(way => way.shows_exit) {

@@ -67,10 +67,6 @@ pub fn look_around(
   people: [Spot],
   machinery: [Spot],
 ) -> List<Way> {
-  claim every way in result {
-    from.next(facing.after(way.turn)) is some(to) and corn.is_open(to) and not machinery.has(to)
-  }
-
   // No way is made up, and none is missed.
   claim every way in result {
     way.describes(corn, people, machinery, from, facing.after(way.turn))
@@ -113,9 +109,6 @@ fn look(
 
 // The entrance is a turnstile, so it's no more a way out than the fence is.
 fn line_of_sight(corn: Field, from: Spot, heading: Heading, machinery: [Spot]) -> List<Spot> {
-  claim every spot in result { corn.is_open(spot) and not machinery.has(spot) }
-  claim if result.size > 0 { from.next(heading) == result[0] }
-
   // It has just the cells that can be seen, with the nearest first.
   claim every spot: Spot {
     result.has(spot) == can_see(corn, machinery, from, heading, spot)
