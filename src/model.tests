@@ -1,5 +1,5 @@
-// A plain version of the farm, written from NOTES.md, for tests to compare the real one with.
-// It mustn't share the game's helpers or constants, or one slip would change both.
+// A plain version of the farm, written from README.md and NOTES.md, for tests to compare the real
+// one with. It mustn't share the game's helpers or constants, or one slip would change both.
 import ./book { Guest }
 import ./farm { Farm }
 import ./grid { Heading, Spot }
