@@ -11,6 +11,7 @@ import ./visit { Visit }
 
 pub const width = 2 * grid.columns + 1  // The exit's sign hangs past the fence.
 pub const height = grid.rows
+const spots = grid.all_spots()
 
 // How a cell looks when it has at least `seconds_left` before the corn closes it. Each stage has
 // its own characters too, for terminals without color. None is a letter, since those are visitors.
@@ -37,7 +38,7 @@ pub fn draw(edit frame: Frame, farm: Farm, palette: ColorSupport) {
 }
 
 fn draw_field(edit frame: Frame, corn: Field, palette: ColorSupport) {
-  for spot in grid.all_spots() {
+  for spot in spots {
     if spot.is_fence() {
       put(edit frame, spot, fence_glyphs(spot), Paint.fence.style(palette))
     } else if not spot.is_lane() {
